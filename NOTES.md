@@ -1,0 +1,25 @@
+# Notes
+
+## Open questions about the spec
+- **How closely is the weft packed?** The weft total depends on it, and the spec's inputs leave it
+  out. The program assumes a balanced weave, with as many picks (weft rows) per unit as the sett.
+  `--picks` says otherwise, and the report always shows which was used.
+- **Over what length are the picks counted?** The program counts them over the warp that gets woven,
+  before take-up and shrinkage, as the sett counts ends before either loss. Counting them after
+  take-up would give less weft, so this is the reading that can't leave the weaver short.
+
+## Rules that must always hold
+1. My cloth never comes out narrower than I asked for.
+2. I get whole pattern repeats, and no more than I need. A perfect fit gains no extra repeat.
+3. I don't run out of warp: there's enough for every end that I'm told to wind, at the full length,
+   after the waste and both losses.
+4. I don't run out of weft: there's enough to cross all of those ends, for the full length.
+5. The figures that I read are never less than what was worked out.
+6. A number that makes no sense, such as a sett of 0 or a loss of 100%, is refused and not guessed at.
+
+## Other rules
+- Shrinkage is a share of what's left after take-up, so two losses of 10% leave 81%.
+- The warp's losses shorten the cloth, and the weft's losses narrow it.
+- The waste is added once to each end, and neither loss applies to it.
+- A pick is as long as the warp is wide on the loom. A part of a pick counts as a whole one.
+- Nothing is added for selvedges, hems, fringe or samples.
