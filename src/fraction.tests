@@ -1,6 +1,4 @@
-fn ratio(numerator: u64, denominator: u64) -> Fraction {
-  Fraction { numerator: Nat.from_u64(numerator), denominator: Nat.from_u64(denominator) }
-}
+import ./helpers { ratio }
 
 test "arithmetic is exact" {
   expect ratio(1, 2).plus(ratio(1, 3)) == ratio(5, 6)

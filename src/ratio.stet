@@ -1,0 +1,29 @@
+// Schoolbook fractions, in which the claims are written. They share no arithmetic with the code.
+import ./fraction { Fraction }
+
+// Comparisons cross-multiply, so they take for granted that `bottom` is above 0.
+pub spec data Ratio { top: Int, bottom: Int }
+
+pub spec fn exact(number: Fraction) -> Ratio {
+  Ratio { top: number.numerator.value(), bottom: number.denominator.value() }
+}
+
+pub spec fn whole(number: Int) -> Ratio { Ratio { top: number, bottom: 1 } }
+
+pub spec fn Ratio.minus(self, other: Ratio) -> Ratio {
+  Ratio { top: @top * other.bottom - other.top * @bottom, bottom: @bottom * other.bottom }
+}
+
+pub spec fn Ratio.times(self, other: Ratio) -> Ratio {
+  Ratio { top: @top * other.top, bottom: @bottom * other.bottom }
+}
+
+pub spec fn Ratio.over(self, other: Ratio) -> Ratio {
+  Ratio { top: @top * other.bottom, bottom: @bottom * other.top }
+}
+
+pub spec fn Ratio.equals(self, other: Ratio) -> Bool { @top * other.bottom == other.top * @bottom }
+
+pub spec fn Ratio.is_at_least(self, other: Ratio) -> Bool {
+  @top * other.bottom >= other.top * @bottom
+}
