@@ -7,9 +7,21 @@ import ./ratio { Ratio, exact, whole }
 pub type Count = Nat where not it.is_zero(), "has to be at least 1"
 
 // What the weaver supplies. The size is the one wanted after washing.
-pub data Cloth { width: Positive, sett: Positive, ends_per_repeat: Count, weft: Losses }
+pub data Cloth {
+  width: Positive,
+  length: Positive,
+  sett: Positive,
+  picks_per_unit: Positive,
+  ends_per_repeat: Count,
+  waste: Fraction,
+  warp: Losses,
+  weft: Losses,
+}
 
+pub data Plan { threading: Threading, warp: Warp, weft: Weft }
 pub data Threading { repeats: Nat, ends: Nat, loom_width: Fraction, finished_width: Fraction }
+pub data Warp { end_length: Fraction, total: Fraction }
+pub data Weft { picks: Nat, total: Fraction }
 
 // The claims run forward, as the weaver does, where the code runs backward.
 spec fn after(losses: Losses, length: Ratio) -> Ratio {
@@ -21,8 +33,32 @@ spec fn washed_width(cloth: Cloth, ends: Int) -> Ratio {
   after(cloth.weft, whole(ends).over(exact(cloth.sett)))
 }
 
+// The finished length that one end of this length gives.
+spec fn length_from_end(cloth: Cloth, end_length: Ratio) -> Ratio {
+  after(cloth.warp, end_length.minus(exact(cloth.waste)))
+}
+
+// The finished length that this many picks give.
+spec fn length_from_picks(cloth: Cloth, picks: Int) -> Ratio {
+  after(cloth.warp, whole(picks).over(exact(cloth.picks_per_unit)))
+}
+
+pub fn plan_for(cloth: Cloth) -> Plan {
+  // Both totals follow from the rounded count.
+  claim result.threading == threading(cloth)
+  claim result.warp == warp_for(cloth, result.threading.ends)
+  claim result.weft == weft_for(cloth, result.threading.loom_width)
+
+  threaded = threading(cloth)
+  Plan {
+    threading: threaded,
+    warp: warp_for(cloth, threaded.ends),
+    weft: weft_for(cloth, threaded.loom_width),
+  }
+}
+
 // Picks the fewest whole repeats that won't leave the cloth too narrow.
-pub fn threading(cloth: Cloth) -> Threading {
+fn threading(cloth: Cloth) -> Threading {
   spec ends_per_repeat = cloth.ends_per_repeat.value()
   spec wanted = exact(cloth.width)
 
@@ -30,6 +66,11 @@ pub fn threading(cloth: Cloth) -> Threading {
   claim result.ends.value() == result.repeats.value() * ends_per_repeat
   claim washed_width(cloth, result.ends.value()).is_at_least(wanted)
   claim not washed_width(cloth, result.ends.value() - ends_per_repeat).is_at_least(wanted)
+
+  // Whatever the losses are, the warp is never narrower on the loom than the cloth should be.
+  claim exact(result.loom_width).is_at_least(wanted) by {
+    losses_never_add(cloth.weft, whole(result.ends.value()).over(exact(cloth.sett)), wanted)
+  }
 
   // The widths are those of the rounded count.
   claim exact(result.loom_width).times(exact(cloth.sett)).equals(whole(result.ends.value()))
@@ -40,4 +81,53 @@ pub fn threading(cloth: Cloth) -> Threading {
   ends = repeats.mul(cloth.ends_per_repeat)
   loom_width = Fraction.whole(ends).over(cloth.sett)
   Threading { repeats, ends, loom_width, finished_width: loom_width.times(cloth.weft.kept()) }
+}
+
+// The length of warp that gets woven, before either loss.
+fn Cloth.length_to_weave(self) -> Fraction { @length.over(@warp.kept()) }
+
+fn warp_for(cloth: Cloth, ends: Nat) -> Warp {
+  // Each end gives exactly the length wanted, and there's that much for all of them.
+  claim length_from_end(cloth, exact(result.end_length)).equals(exact(cloth.length))
+  claim exact(result.total).equals(exact(result.end_length).times(whole(ends.value())))
+
+  // Whatever the losses are, no end is shorter than the finished cloth and the waste together.
+  claim exact(result.end_length).minus(exact(cloth.waste)).is_at_least(exact(cloth.length)) by {
+    losses_never_add(
+      cloth.warp,
+      exact(result.end_length).minus(exact(cloth.waste)),
+      exact(cloth.length),
+    )
+  }
+
+  end_length = cloth.length_to_weave().plus(cloth.waste)
+  Warp { end_length, total: end_length.times(Fraction.whole(ends)) }
+}
+
+fn weft_for(cloth: Cloth, loom_width: Fraction) -> Weft {
+  spec wanted = exact(cloth.length)
+
+  // The picks are the fewest that reach the length, and each crosses the whole warp.
+  claim length_from_picks(cloth, result.picks.value()).is_at_least(wanted)
+  claim not length_from_picks(cloth, result.picks.value() - 1).is_at_least(wanted)
+  claim exact(result.total).equals(exact(loom_width).times(whole(result.picks.value())))
+
+  picks = cloth.length_to_weave().times(cloth.picks_per_unit).ceiling()
+  Weft { picks, total: loom_width.times(Fraction.whole(picks)) }
+}
+
+// What reaches a size after its losses had reached it before them.
+proof fn losses_never_add(losses: Losses, length: Ratio, wanted: Ratio) {
+  require length.bottom > 0, wanted.top > 0, wanted.bottom > 0
+  require after(losses, length).is_at_least(wanted)
+  claim length.is_at_least(wanted)
+
+  take_up = exact(losses.take_up.share)
+  shrinkage = exact(losses.shrinkage.share)
+  product_grows(
+    take_up.bottom - take_up.top,
+    shrinkage.bottom - shrinkage.top,
+    take_up.bottom,
+    shrinkage.bottom,
+  )
 }

@@ -8,9 +8,19 @@ fn percents(take_up: Int, shrinkage: Int) -> Losses {
   }
 }
 
-// On the loom, 25 repeats of this are 10 wide, and they finish at exactly 8.1.
+// On the loom, 25 repeats of this are 10 wide, and they finish at exactly 8.1. It takes 75 of warp
+// to finish 57 long.
 fn scarf(width: Positive) -> Cloth {
-  Cloth { width, sett: ratio(20), ends_per_repeat: nat(8), weft: percents(10, 10) }
+  Cloth {
+    width,
+    length: ratio(57),
+    sett: ratio(20),
+    picks_per_unit: ratio(16),
+    ends_per_repeat: nat(8),
+    waste: ratio(25),
+    warp: percents(20, 5),
+    weft: percents(10, 10),
+  }
 }
 
 test "a perfect fit gains no extra repeat" {
@@ -30,25 +40,61 @@ test "a cloth narrower than one repeat gets one repeat" {
   expect threading(scarf(ratio(1, 1000))).ends == nat(8)
 }
 
+test "the waste is added after the losses, once to each end" {
+  warp = plan_for(scarf(ratio(81, 10))).warp
+  expect is_same_number(warp.end_length, ratio(100))
+  expect is_same_number(warp.total, ratio(20_000))
+}
+
+test "the yarn totals follow from the rounded count" {
+  plan = plan_for(scarf(ratio(82, 10)))  // This needs about 202.5 ends, and gets 208.
+  expect is_same_number(plan.warp.total, ratio(20_800))
+  expect plan.weft.picks == nat(1200)
+  expect is_same_number(plan.weft.total, ratio(12_480))
+}
+
+test "part of a pick counts as a whole one" {
+  expect plan_for(Cloth { ..scarf(ratio(8)), length: ratio(57_001, 1000) }).weft.picks == nat(1201)
+}
+
 type Small = Int where 1 <= it <= 60
 type Percent = Int where 0 <= it <= 99
 
-test "the count matches adding one repeat at a time" (
-  eighths: Small,
-  sett: Small,
-  repeat: Small,
-  take_up: Percent,
-  shrinkage: Percent,
-) {
-  var ends = 0
-  while ends * (100 - take_up) * (100 - shrinkage) * 8 < eighths * sett * 10_000 { ends += repeat }
-
-  cloth = Cloth {
-    width: ratio(eighths, 8),
-    sett: ratio(sett),
-    ends_per_repeat: nat(repeat),
-    weft: percents(take_up, shrinkage),
+// Counts up in steps until that many threads finish at least `eighths` / 8 across.
+fn threads_to_cover(eighths: Int, per_unit: Int, step: Int, lost: (Percent, Percent)) -> Int {
+  var threads = 0
+  while threads * (100 - lost.0) * (100 - lost.1) * 8 < eighths * per_unit * 10_000 {
+    threads += step
   }
 
-  expect threading(cloth).ends == nat(ends)
+  threads
+}
+
+test "the plan matches adding one repeat, and one pick, at a time" (
+  width_eighths: Small,
+  length_eighths: Small,
+  sett: Small,
+  picks_per_unit: Small,
+  repeat: Small,
+  waste: u8,
+  warp: (Percent, Percent),
+  weft: (Percent, Percent),
+) {
+  plan = plan_for(Cloth {
+    width: ratio(width_eighths, 8),
+    length: ratio(length_eighths, 8),
+    sett: ratio(sett),
+    picks_per_unit: ratio(picks_per_unit),
+    ends_per_repeat: nat(repeat),
+    waste: ratio(waste),
+    warp: percents(warp.0, warp.1),
+    weft: percents(weft.0, weft.1),
+  })
+
+  ends = threads_to_cover(width_eighths, sett, repeat, weft)
+  picks = threads_to_cover(length_eighths, picks_per_unit, 1, warp)
+  kept = (100 - warp.0) * (100 - warp.1)
+  expect plan.threading.ends == nat(ends)
+  expect is_same_number(plan.warp.total, ratio(ends * (length_eighths * 1250 + waste * kept), kept))
+  expect is_same_number(plan.weft.total, ratio(picks * ends, sett))
 }
