@@ -1,5 +1,6 @@
 // Exact fractions of any size, from 0 up.
 import big { Nat }
+import system
 
 // Fractions aren't reduced, since no calculation here is long enough to gain from it. So `==` tells
 // 1/2 from 2/4.
@@ -10,6 +11,8 @@ pub type Positive = Fraction where not it.numerator.is_zero(), "has to be more t
 pub fn Fraction.whole(number: Nat) -> Fraction {
   Fraction { numerator: number, denominator: Nat.from_u64(1) }
 }
+
+pub fn Fraction.is_below_one(self) -> Bool { @numerator.compare(@denominator) < 0 }
 
 pub fn Fraction.plus(self, other: Fraction) -> Fraction {
   Fraction {
@@ -38,3 +41,36 @@ pub fn Fraction.ceiling(self) -> Nat {
   if division.remainder.is_zero() { return division.quotient }
   division.quotient.add(Nat.from_u64(1))
 }
+
+pub Fraction is Shown, FromText {
+  misfit = "has to be a number with no sign or unit, such as 12, 12.5 or '12 1/2'"
+
+  fn text(self) -> Text { "{@numerator}/{@denominator}" }
+
+  // Reads 12, 12.5, .5, 25/2 or 12 1/2.
+  fn read(text: Str) -> Fraction? {
+    if text.cut(' ') is (units, some(rest)) {
+      return Fraction.whole(try read_digits(units)).plus(try read_quotient(rest))
+    }
+
+    read_quotient(text) else read_decimal(text)
+  }
+}
+
+fn read_quotient(text: Str) -> Fraction? {
+  (above, below) = text.cut('/')
+  denominator = try read_digits(try below)
+  if denominator.is_zero() { return none }
+  Fraction { numerator: try read_digits(above), denominator }
+}
+
+fn read_decimal(text: Str) -> Fraction? {
+  (units, after_point) = text.cut('.')
+  places = after_point else ""
+  Fraction {
+    numerator: try read_digits("{units}{places}"),
+    denominator: Nat.from_u64(10).pow(places.size),
+  }
+}
+
+fn read_digits(text: Str) -> Nat? { Nat.parse_decimal(text, max_digits: system.no_limit) }

@@ -17,3 +17,50 @@ test "numbers can outgrow a machine word" {
   expect "{large.times(large).times(large).ceiling()}"
     == "98079714615416886934934209737619787751599303819750539264"
 }
+
+test "whole numbers, decimals, fractions and mixed numbers are read exactly" {
+  expect Fraction.read("12") == ratio(12)
+  expect Fraction.read("0") == ratio(0)
+  expect Fraction.read("12.05") == ratio(1205, 100)
+  expect Fraction.read(".5") == ratio(5, 10)
+  expect Fraction.read("1/3") == ratio(1, 3)
+  expect Fraction.read("12 3/8") == ratio(99, 8)
+}
+
+test "anything else is refused" {
+  text = each(
+    "",
+    " ",
+    ".",
+    "-1",
+    "+1",
+    "1e3",
+    "1,5",
+    "12in",
+    "10%",
+    "1.2.3",
+    "1/0",
+    "1/",
+    "/2",
+    "1/2/3",
+    "1.5/2",
+    "1 2",
+    "1 .5",
+    "1.5 1/2",
+    "1 1/0",
+    "12-1/2",
+    " 1/2",
+    "1 ",
+    "１２",
+  )
+  expect Fraction.read(text) is none
+}
+
+test "a fraction reads back from its text" (number: Fraction) {
+  expect Fraction.read("{number}") == number
+}
+
+test "a decimal keeps every place" (thousandths: u32) {
+  text = "{thousandths / 1000}.{Int(thousandths % 1000).zero_pad(3)}"
+  expect Fraction.read(text) == ratio(thousandths, 1000)
+}

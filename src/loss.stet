@@ -1,8 +1,25 @@
 // What take-up and shrinkage do to a length.
+import big { Nat }
 import ./fraction { Fraction, Positive }
 
 // The share of a length that's lost. It's less than the whole, or no amount of yarn would do.
-pub data Loss { share: Fraction } where share.numerator.compare(share.denominator) < 0
+pub data Loss { share: Fraction } where share.is_below_one()
+
+pub Loss is Shown, FromText {
+  misfit = "has to be from 0 to less than 100%, written as 10%, 0.1 or 1/10"
+
+  fn text(self) -> Text { "{@share}" }
+
+  fn read(text: Str) -> Loss? {
+    share = if text.strip_suffix("%") is some(percent) {
+      (try Fraction.read(percent)).over(Fraction.whole(Nat.from_u64(100)))
+    } else {
+      try Fraction.read(text)
+    }
+
+    if share.is_below_one() { Loss { share } } else { none }
+  }
+}
 
 // The two losses of one direction.
 pub data Losses { take_up: Loss, shrinkage: Loss }
