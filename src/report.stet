@@ -1,0 +1,50 @@
+// Words a plan for the weaver.
+import big { Nat }
+import unicode
+import ./fraction { Fraction }
+import ./plan { Cloth, Plan }
+import ./ratio { Ratio, exact }
+
+type Scale = u64 where it > 0
+
+// The unit that the cloth is measured in, and the longer one that yarn is sold by.
+pub table Unit | symbol: Str | yarn_symbol: Str | per_yarn_unit: Scale {
+  inches       | "in"        | "yd"             | 36
+  cm           | "cm"        | "m"              | 100
+}
+
+pub fn report(cloth: Cloth, plan: Plan, unit: Unit) -> Text {
+  threading = plan.threading
+  repeats = if threading.repeats == Nat.from_u64(1) { "repeat" } else { "repeats" }
+  rows: List<List<Text>> = [
+    ["Warp ends", "{threading.ends} ({threading.repeats} {repeats} of {cloth.ends_per_repeat})"],
+    ["Warp yarn", unit.yarn(plan.warp.total)],
+    ["Weft yarn", unit.yarn(plan.weft.total)],
+    ["Finished width", unit.length(threading.finished_width)],
+    [],
+    ["Width on loom", unit.length(threading.loom_width)],
+    ["Length of an end", unit.length(plan.warp.end_length)],
+    ["Weft picks", "{plan.weft.picks} ({figure(cloth.picks_per_unit)} per {unit.symbol})"],
+  ]
+  unicode.format_table(rows, [])
+}
+
+fn Unit.length(self, length: Fraction) -> Text { "{figure(length)} {@symbol}" }
+
+fn Unit.yarn(self, length: Fraction) -> Text {
+  "{figure(length.over(Fraction.whole(Nat.from_u64(@per_yarn_unit))))} {@yarn_symbol}"
+}
+
+fn figure(number: Fraction) -> Text {
+  digits = hundredths(number).decimal().pad_start(3, '0')
+  point = digits.size - 2
+  "{digits[..point]}.{digits[point..]}".without_trailing_zeros()
+}
+
+// Rounds up, so that a yarn total is never short and a width never looks narrower than was asked.
+fn hundredths(number: Fraction) -> Nat {
+  claim Ratio { top: result.value(), bottom: 100 }.is_at_least(exact(number))
+  claim not Ratio { top: result.value() - 1, bottom: 100 }.is_at_least(exact(number))
+
+  number.times(Fraction.whole(Nat.from_u64(100))).ceiling()
+}
