@@ -4,7 +4,7 @@ import ./fraction { Fraction, Positive }
 import ./loss { Losses }
 import ./ratio { Ratio, exact, whole }
 
-pub type Count = Nat where not it.is_zero(), "has to be at least 1"
+type Count = Nat where not it.is_zero()
 
 // What the weaver supplies. The size is the one wanted after washing.
 pub data Cloth {
