@@ -23,3 +23,7 @@
 - The waste is added once to each end, and neither loss applies to it.
 - A pick is as long as the warp is wide on the loom. A part of a pick counts as a whole one.
 - Nothing is added for selvedges, hems, fringe or samples.
+- The warp total comes from an end's exact length, so it can be a little under the number of ends
+  times the length that's printed, which is rounded up.
+- A loss with no % sign is a plain fraction: `0.5` is 50%, and `10` is refused.
+- If an option is given twice, the last one counts.
