@@ -4,6 +4,8 @@ import ./fraction { Fraction, Positive }
 import ./loss { Losses }
 import ./ratio { Ratio, exact, whole }
 
+part proofs/plan
+
 type Count = Nat where not it.is_zero()
 
 // What the weaver supplies. The size is the one wanted after washing.
@@ -112,22 +114,9 @@ fn weft_for(cloth: Cloth, loom_width: Fraction) -> Weft {
   claim not length_from_picks(cloth, result.picks.value() - 1).is_at_least(wanted)
   claim exact(result.total).equals(exact(loom_width).times(whole(result.picks.value())))
 
-  picks = cloth.length_to_weave().times(cloth.picks_per_unit).ceiling()
+  picks_needed = cloth.length_to_weave().times(cloth.picks_per_unit)
+  picks = picks_needed.ceiling()
+  proof picks_reach(cloth, exact(picks_needed), picks.value())
+  proof picks_reach(cloth, exact(picks_needed), picks.value() - 1)
   Weft { picks, total: loom_width.times(Fraction.whole(picks)) }
-}
-
-// What reaches a size after its losses had reached it before them.
-proof fn losses_never_add(losses: Losses, length: Ratio, wanted: Ratio) {
-  require length.bottom > 0, wanted.top > 0, wanted.bottom > 0
-  require after(losses, length).is_at_least(wanted)
-  claim length.is_at_least(wanted)
-
-  take_up = exact(losses.take_up.share)
-  shrinkage = exact(losses.shrinkage.share)
-  product_grows(
-    take_up.bottom - take_up.top,
-    shrinkage.bottom - shrinkage.top,
-    take_up.bottom,
-    shrinkage.bottom,
-  )
 }

@@ -1,8 +1,8 @@
 // Schoolbook fractions, in which the claims are written. They share no arithmetic with the code.
 import ./fraction { Fraction }
 
-// Comparisons cross-multiply, so they take for granted that `bottom` is above 0.
-pub spec data Ratio { top: Int, bottom: Int }
+// Comparisons cross-multiply, which is only right if `bottom` is above 0.
+pub spec data Ratio { top: Int, bottom: Int } where bottom > 0
 
 pub spec fn exact(number: Fraction) -> Ratio {
   Ratio { top: number.numerator.value(), bottom: number.denominator.value() }
@@ -19,6 +19,8 @@ pub spec fn Ratio.times(self, other: Ratio) -> Ratio {
 }
 
 pub spec fn Ratio.over(self, other: Ratio) -> Ratio {
+  require other.top > 0
+
   Ratio { top: @top * other.bottom, bottom: @bottom * other.top }
 }
 
