@@ -49,6 +49,8 @@ pub Fraction is Shown, FromText {
 
   // Reads 12, 12.5, .5, 25/2 or 12 1/2.
   fn read(text: Str) -> Fraction? {
+    claim terminates
+
     if text.cut(' ') is (units, some(rest)) {
       return Fraction.whole(try read_digits(units)).plus(try read_quotient(rest))
     }

@@ -11,6 +11,8 @@ pub Loss is Shown, FromText {
   fn text(self) -> Text { "{@share}" }
 
   fn read(text: Str) -> Loss? {
+    claim terminates
+
     share = if text.strip_suffix("%") is some(percent) {
       (try Fraction.read(percent)).over(Fraction.whole(Nat.from_u64(100)))
     } else {

@@ -52,6 +52,10 @@ fn Options.cloth(self) -> Cloth {
 }
 
 fn main() -> u8 {
+  // No command line can crash it. The exception is for `big`, which splits a long number in halves
+  // by recursion. test/run.sh tries that on the longest numbers that a command line can hold.
+  claim never panics except ["deep recursion"]
+
   options = cli.read<Options>("sett") catch e { return cli.report(e) }
   cloth = options.cloth()
   io.write_stdout(report(cloth, plan_for(cloth), options.unit)) catch e {

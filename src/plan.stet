@@ -46,6 +46,10 @@ spec fn length_from_picks(cloth: Cloth, picks: Int) -> Ratio {
 }
 
 pub fn plan_for(cloth: Cloth) -> Plan {
+  // Every cloth gets a plan.
+  claim never panics except ["deep recursion"]
+  claim terminates
+
   // Both totals follow from the rounded count.
   claim result.threading == threading(cloth)
   claim result.warp == warp_for(cloth, result.threading.ends)

@@ -14,6 +14,10 @@ pub table Unit | symbol: Str | yarn_symbol: Str | per_yarn_unit: Scale {
 }
 
 pub fn report(cloth: Cloth, plan: Plan, unit: Unit) -> Text {
+  // Every plan gets a report.
+  claim never panics except ["deep recursion"]
+  claim terminates
+
   threading = plan.threading
   repeats = if threading.repeats == Nat.from_u64(1) { "repeat" } else { "repeats" }
   rows: List<List<Text>> = [
