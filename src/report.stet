@@ -2,6 +2,7 @@
 import big { Nat }
 import unicode
 import ./fraction { Fraction }
+import ./numerals { decimal_value }
 import ./plan { Cloth, Plan }
 import ./ratio { Ratio, exact }
 
@@ -39,10 +40,29 @@ fn Unit.yarn(self, length: Fraction) -> Text {
   "{figure(length.over(Fraction.whole(Nat.from_u64(@per_yarn_unit))))} {@yarn_symbol}"
 }
 
+// The text is a decimal that isn't below the amount, and is over by less than a hundredth.
+spec fn is_rounded_up(text: [u8], amount: Ratio) -> Bool {
+  decimal_value(text) is some(shown)
+    and shown.is_at_least(amount)
+    and not shown.minus(Ratio { top: 1, bottom: 100 }).is_at_least(amount)
+}
+
 fn figure(number: Fraction) -> Text {
-  digits = hundredths(number).decimal().pad_start(3, '0')
-  point = digits.size - 2
-  "{digits[..point]}.{digits[point..]}".without_trailing_zeros()
+  claim is_rounded_up(result, exact(number))
+
+  with_two_places(hundredths(number))
+}
+
+// Writes a number of hundredths as a decimal, with no zeros at the end of its places.
+fn with_two_places(count: Nat) -> Text {
+  claim decimal_value(result) is some(shown)
+    and shown.equals(Ratio { top: count.value(), bottom: 100 })
+
+  split = count.div_rem(Nat.from_u64(100)) else panic("100 isn't 0")
+  part = split.remainder.to_u64() else panic("it's below 100")
+  units = split.quotient.decimal()
+  if part == 0 { return units }
+  if part % 10 == 0 { "{units}.{part / 10}" } else { "{units}.{part / 10}{part % 10}" }
 }
 
 // Rounds up, so that a yarn total is never short and a width never looks narrower than was asked.
