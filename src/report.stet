@@ -5,6 +5,7 @@ import ./fraction { Fraction }
 import ./numerals { decimal_value }
 import ./plan { Cloth, Plan }
 import ./ratio { Ratio, exact }
+import ./reading { beside, count_in, is_rounded_up, length_in, yard_or_meter, yarn_in }
 
 type Scale = u64 where it > 0
 
@@ -19,36 +20,65 @@ pub fn report(cloth: Cloth, plan: Plan, unit: Unit) -> Text {
   claim never panics except ["deep recursion"]
   claim terminates
 
+  unicode.format_table(rows(cloth, plan, unit), [])
+}
+
+fn rows(cloth: Cloth, plan: Plan, unit: Unit) -> List<List<Text>> {
+  // Each label has its own figure beside it, in the unit that it names.
+  claim result.size == 8
+  claim count_in(beside(result, 0, "Warp ends")) == plan.threading.ends.value()
+  claim shows_yarn(beside(result, 1, "Warp yarn"), plan.warp.total, unit)
+  claim shows_yarn(beside(result, 2, "Weft yarn"), plan.weft.total, unit)
+  claim shows_length(beside(result, 3, "Finished width"), plan.threading.finished_width, unit)
+  claim shows_length(beside(result, 5, "Width on loom"), plan.threading.loom_width, unit)
+  claim shows_length(beside(result, 6, "Length of an end"), plan.warp.end_length, unit)
+  claim count_in(beside(result, 7, "Weft picks")) == plan.weft.picks.value()
+
   threading = plan.threading
   repeats = if threading.repeats == Nat.from_u64(1) { "repeat" } else { "repeats" }
-  rows: List<List<Text>> = [
-    ["Warp ends", "{threading.ends} ({threading.repeats} {repeats} of {cloth.ends_per_repeat})"],
+  [
+    [
+      "Warp ends",
+      counted(threading.ends, "{threading.repeats} {repeats} of {cloth.ends_per_repeat}"),
+    ],
     ["Warp yarn", unit.yarn(plan.warp.total)],
     ["Weft yarn", unit.yarn(plan.weft.total)],
     ["Finished width", unit.length(threading.finished_width)],
     [],
     ["Width on loom", unit.length(threading.loom_width)],
     ["Length of an end", unit.length(plan.warp.end_length)],
-    ["Weft picks", "{plan.weft.picks} ({figure(cloth.picks_per_unit)} per {unit.symbol})"],
+    ["Weft picks", counted(plan.weft.picks, "{figure(cloth.picks_per_unit)} per {unit.symbol}")],
   ]
-  unicode.format_table(rows, [])
 }
 
-fn Unit.length(self, length: Fraction) -> Text { "{figure(length)} {@symbol}" }
+fn counted(count: Nat, remark: Str) -> Text {
+  claim count_in(result) == count.value()
+
+  "{count.decimal()} ({remark})"
+}
+
+spec fn shows_length(cell: [u8], length: Fraction, unit: Unit) -> Bool {
+  is_rounded_up(length_in(cell, unit), exact(length))
+}
+
+spec fn shows_yarn(cell: [u8], length: Fraction, unit: Unit) -> Bool {
+  is_rounded_up(yarn_in(cell, unit), exact(length).over(yard_or_meter(unit)))
+}
+
+fn Unit.length(self, length: Fraction) -> Text {
+  claim shows_length(result, length, self)
+
+  "{figure(length)} {@symbol}"
+}
 
 fn Unit.yarn(self, length: Fraction) -> Text {
+  claim shows_yarn(result, length, self)
+
   "{figure(length.over(Fraction.whole(Nat.from_u64(@per_yarn_unit))))} {@yarn_symbol}"
 }
 
-// The text is a decimal that isn't below the amount, and is over by less than a hundredth.
-spec fn is_rounded_up(text: [u8], amount: Ratio) -> Bool {
-  decimal_value(text) is some(shown)
-    and shown.is_at_least(amount)
-    and not shown.minus(Ratio { top: 1, bottom: 100 }).is_at_least(amount)
-}
-
 fn figure(number: Fraction) -> Text {
-  claim is_rounded_up(result, exact(number))
+  claim is_rounded_up(decimal_value(result), exact(number))
 
   with_two_places(hundredths(number))
 }
