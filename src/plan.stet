@@ -31,17 +31,17 @@ spec fn after(losses: Losses, length: Ratio) -> Ratio {
   woven.times(whole(1).minus(exact(losses.shrinkage.share)))
 }
 
-spec fn washed_width(cloth: Cloth, ends: Int) -> Ratio {
+pub spec fn washed_width(cloth: Cloth, ends: Int) -> Ratio {
   after(cloth.weft, whole(ends).over(exact(cloth.sett)))
 }
 
 // The finished length that one end of this length gives.
-spec fn length_from_end(cloth: Cloth, end_length: Ratio) -> Ratio {
+pub spec fn length_from_end(cloth: Cloth, end_length: Ratio) -> Ratio {
   after(cloth.warp, end_length.minus(exact(cloth.waste)))
 }
 
 // The finished length that this many picks give.
-spec fn length_from_picks(cloth: Cloth, picks: Int) -> Ratio {
+pub spec fn length_from_picks(cloth: Cloth, picks: Int) -> Ratio {
   after(cloth.warp, whole(picks).over(exact(cloth.picks_per_unit)))
 }
 

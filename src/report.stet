@@ -23,7 +23,7 @@ pub fn report(cloth: Cloth, plan: Plan, unit: Unit) -> Text {
   unicode.format_table(rows(cloth, plan, unit), [])
 }
 
-fn rows(cloth: Cloth, plan: Plan, unit: Unit) -> List<List<Text>> {
+pub fn rows(cloth: Cloth, plan: Plan, unit: Unit) -> List<List<Text>> {
   // Each label has its own figure beside it, in the unit that it names.
   claim result.size == 8
   claim count_in(beside(result, 0, "Warp ends")) == plan.threading.ends.value()

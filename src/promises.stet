@@ -1,0 +1,62 @@
+// What happens to a weaver who goes by the printed report. These claims look only at the cloth that
+// was asked for and at the report's text, and at none of the plan's own figures.
+import ./plan { Cloth, Plan, Warp, length_from_end, length_from_picks, plan_for, washed_width }
+import ./ratio { Ratio, exact, whole }
+import ./reading { beside, count_in, length_in, yard_or_meter, yarn_in }
+import ./report { Unit, rows }
+
+part proofs/promises
+
+// The printed ends are the fewest whole repeats that are wide enough.
+pub proof fn cloth_is_wide_enough(cloth: Cloth, unit: Unit) {
+  spec printed = rows(cloth, plan_for(cloth), unit)
+  spec repeat = cloth.ends_per_repeat.value()
+  spec wanted = exact(cloth.width)
+  claim count_in(beside(printed, 0, "Warp ends")) is some(ends)
+    and ends % repeat == 0
+    and washed_width(cloth, ends).is_at_least(wanted)
+    and not washed_width(cloth, ends - repeat).is_at_least(wanted)
+}
+
+// The printed warp yarn, shared evenly among the printed ends, gives the full length.
+pub proof fn warp_lasts(cloth: Cloth, unit: Unit) {
+  spec printed = rows(cloth, plan_for(cloth), unit)
+  spec scale = yard_or_meter(unit)
+  claim count_in(beside(printed, 0, "Warp ends")) is some(ends)
+    and ends > 0
+    and yarn_in(beside(printed, 1, "Warp yarn"), unit) is some(yarn)
+    and length_from_end(cloth, yarn.times(scale).over(whole(ends))).is_at_least(exact(cloth.length))
+
+  plan = plan_for(cloth)
+  some_ends_are_needed(cloth, plan.threading.ends.value())
+  if yarn_in(beside(printed, 1, "Warp yarn"), unit) is some(yarn) {
+    warp_will_do(cloth, plan.threading.ends.value(), plan.warp, yarn, scale)
+  }
+}
+
+// An end that's cut to the printed length gives the full length.
+pub proof fn ends_are_long_enough(cloth: Cloth, unit: Unit) {
+  spec printed = rows(cloth, plan_for(cloth), unit)
+  claim length_in(beside(printed, 6, "Length of an end"), unit) is some(end_length)
+    and length_from_end(cloth, end_length).is_at_least(exact(cloth.length))
+
+  if length_in(beside(printed, 6, "Length of an end"), unit) is some(end_length) {
+    longer_end_will_do(cloth, end_length, exact(plan_for(cloth).warp.end_length))
+  }
+}
+
+// The printed picks give the full length, and the printed weft yarn takes each of them across all
+// of the printed ends.
+pub proof fn weft_lasts(cloth: Cloth, unit: Unit) {
+  spec printed = rows(cloth, plan_for(cloth), unit)
+  spec scale = yard_or_meter(unit)
+  claim count_in(beside(printed, 7, "Weft picks")) is some(picks)
+    and length_from_picks(cloth, picks).is_at_least(exact(cloth.length))
+    and count_in(beside(printed, 0, "Warp ends")) is some(ends)
+    and yarn_in(beside(printed, 2, "Weft yarn"), unit) is some(yarn)
+    and yarn.times(scale).is_at_least(whole(ends).over(exact(cloth.sett)).times(whole(picks)))
+
+  if yarn_in(beside(printed, 2, "Weft yarn"), unit) is some(yarn) {
+    weft_will_do(cloth, plan_for(cloth), yarn, scale)
+  }
+}

@@ -1,0 +1,85 @@
+// The lemmas behind the promises: more yarn never gives less cloth.
+part of promises
+
+proof fn order_carries(a: Ratio, b: Ratio, c: Ratio) {
+  require a.is_at_least(b), b.is_at_least(c)
+  claim a.is_at_least(c)
+
+  mul_monotonic(b.top * a.bottom, a.top * b.bottom, c.bottom)
+  mul_monotonic(c.top * b.bottom, b.top * c.bottom, a.bottom)
+  scaling_keeps_order(a.top * c.bottom, c.top * a.bottom, b.bottom)
+}
+
+proof fn times_keeps_order(a: Ratio, b: Ratio, factor: Ratio) {
+  require a.is_at_least(b), factor.top >= 0
+  claim a.times(factor).is_at_least(b.times(factor))
+
+  mul_monotonic(b.top * a.bottom, a.top * b.bottom, factor.top * factor.bottom)
+}
+
+proof fn minus_keeps_order(a: Ratio, b: Ratio, less: Ratio) {
+  require a.is_at_least(b)
+  claim a.minus(less).is_at_least(b.minus(less))
+
+  mul_monotonic(b.top * a.bottom, a.top * b.bottom, less.bottom * less.bottom)
+}
+
+proof fn factor_changes_sides(a: Ratio, b: Ratio, factor: Ratio) {
+  require factor.top > 0
+  claim a.times(factor).is_at_least(b) == a.is_at_least(b.over(factor))
+  claim a.over(factor).is_at_least(b) == a.is_at_least(b.times(factor))
+}
+
+proof fn some_ends_are_needed(cloth: Cloth, ends: Int) {
+  require ends >= 0, washed_width(cloth, ends).is_at_least(exact(cloth.width))
+  claim ends > 0
+}
+
+proof fn longer_end_will_do(cloth: Cloth, longer: Ratio, end_length: Ratio) {
+  require longer.is_at_least(end_length)
+  require length_from_end(cloth, end_length).equals(exact(cloth.length))
+  claim length_from_end(cloth, longer).is_at_least(exact(cloth.length))
+
+  waste = exact(cloth.waste)
+  woven = whole(1).minus(exact(cloth.warp.take_up.share))
+  washed = whole(1).minus(exact(cloth.warp.shrinkage.share))
+  minus_keeps_order(longer, end_length, waste)
+  times_keeps_order(longer.minus(waste), end_length.minus(waste), woven)
+  times_keeps_order(longer.minus(waste).times(woven), end_length.minus(waste).times(woven), washed)
+  order_carries(
+    length_from_end(cloth, longer),
+    length_from_end(cloth, end_length),
+    exact(cloth.length),
+  )
+}
+
+proof fn warp_will_do(cloth: Cloth, ends: Int, warp: Warp, yarn: Ratio, scale: Ratio) {
+  require ends > 0, scale.top > 0, yarn.is_at_least(exact(warp.total).over(scale))
+  require exact(warp.total).equals(exact(warp.end_length).times(whole(ends)))
+  require length_from_end(cloth, exact(warp.end_length)).equals(exact(cloth.length))
+  claim length_from_end(cloth, yarn.times(scale).over(whole(ends))).is_at_least(exact(cloth.length))
+
+  factor_changes_sides(yarn, exact(warp.total), scale)
+  order_carries(yarn.times(scale), exact(warp.total), exact(warp.end_length).times(whole(ends)))
+  factor_changes_sides(yarn.times(scale), exact(warp.end_length), whole(ends))
+  longer_end_will_do(cloth, yarn.times(scale).over(whole(ends)), exact(warp.end_length))
+}
+
+proof fn weft_will_do(cloth: Cloth, plan: Plan, yarn: Ratio, scale: Ratio) {
+  spec ends = whole(plan.threading.ends.value())
+  spec picks = whole(plan.weft.picks.value())
+  spec loom_width = exact(plan.threading.loom_width)
+  spec total = exact(plan.weft.total)
+  spec sett = exact(cloth.sett)
+
+  require scale.top > 0, yarn.is_at_least(total.over(scale))
+  require total.equals(loom_width.times(picks)), loom_width.times(sett).equals(ends)
+
+  claim yarn.times(scale).is_at_least(ends.over(sett).times(picks))
+
+  factor_changes_sides(yarn, total, scale)
+  order_carries(yarn.times(scale), total, loom_width.times(picks))
+  factor_changes_sides(loom_width, ends, sett)
+  times_keeps_order(loom_width, ends.over(sett), picks)
+  order_carries(yarn.times(scale), loom_width.times(picks), ends.over(sett).times(picks))
+}
