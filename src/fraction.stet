@@ -1,6 +1,7 @@
 // Exact fractions of any size, from 0 up.
 import big { Nat }
 import system
+import ./numerals { decimal_value, is_read_as, number_value, quotient_value }
 
 // Fractions aren't reduced, since no calculation here is long enough to gain from it. So `==` tells
 // 1/2 from 2/4.
@@ -50,6 +51,7 @@ pub Fraction is Shown, FromText {
   // Reads 12, 12.5, .5, 25/2 or 12 1/2.
   fn read(text: Str) -> Fraction? {
     claim terminates
+    claim is_read_as(result, number_value(text))
 
     if text.cut(' ') is (units, some(rest)) {
       return Fraction.whole(try read_digits(units)).plus(try read_quotient(rest))
@@ -60,6 +62,8 @@ pub Fraction is Shown, FromText {
 }
 
 fn read_quotient(text: Str) -> Fraction? {
+  claim is_read_as(result, quotient_value(text))
+
   (above, below) = text.cut('/')
   denominator = try read_digits(try below)
   if denominator.is_zero() { return none }
@@ -67,8 +71,12 @@ fn read_quotient(text: Str) -> Fraction? {
 }
 
 fn read_decimal(text: Str) -> Fraction? {
+  claim is_read_as(result, decimal_value(text))
+
   (units, after_point) = text.cut('.')
   places = after_point else ""
+  proof numerals.digits_join(units, places)
+  proof numerals.powers_of_ten_agree(places.size)
   Fraction {
     numerator: try read_digits("{units}{places}"),
     denominator: Nat.from_u64(10).pow(places.size),

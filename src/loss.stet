@@ -1,6 +1,8 @@
 // What take-up and shrinkage do to a length.
 import big { Nat }
 import ./fraction { Fraction, Positive }
+import ./numerals { is_read_as, loss_value }
+import ./ratio { exact }
 
 // The share of a length that's lost. It's less than the whole, or no amount of yarn would do.
 pub data Loss { share: Fraction } where share.is_below_one()
@@ -12,6 +14,7 @@ pub Loss is Shown, FromText {
 
   fn read(text: Str) -> Loss? {
     claim terminates
+    claim is_read_as(result?.share, loss_value(text))
 
     share = if text.strip_suffix("%") is some(percent) {
       (try Fraction.read(percent)).over(Fraction.whole(Nat.from_u64(100)))
@@ -19,6 +22,8 @@ pub Loss is Shown, FromText {
       try Fraction.read(text)
     }
 
+    prove numerals.share_value(text) is some(meant) and exact(share).equals(meant)
+    proof numerals.same_side_of_one(exact(share), numerals.share_value(text) else exact(share))
     if share.is_below_one() { Loss { share } } else { none }
   }
 }
