@@ -56,6 +56,18 @@ fn main() -> u8 {
   // by recursion. test/run.sh tries that on the longest numbers that a command line can hold.
   claim never panics except ["deep recursion"]
 
+  // A run that succeeds has printed the report for the options that it read, and nothing else.
+  claim if result == 0 {
+    any cli.read<Options>(_, _, _, _, _) returned options {
+      cloth = options.cloth()
+      io.printed() == report(cloth, plan_for(cloth), options.unit).bytes
+    }
+  }
+
+  // Options that were accepted get their report unless it can't be written, and no others do.
+  claim after cli.read<Options>(_, _, _, _, _) returned _ { io.write_stdout called }
+  claim before io.write_stdout(_) { cli.read<Options>(_, _, _, _, _) returned _ }
+
   options = cli.read<Options>("sett") catch e { return cli.report(e) }
   cloth = options.cloth()
   io.write_stdout(report(cloth, plan_for(cloth), options.unit)) catch e {

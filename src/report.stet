@@ -20,6 +20,9 @@ pub fn report(cloth: Cloth, plan: Plan, unit: Unit) -> Text {
   claim never panics except ["deep recursion"]
   claim terminates
 
+  // The claims on `rows`, and the promises, say nothing of what's printed unless this stays true.
+  claim result == unicode.format_table(rows(cloth, plan, unit), [])
+
   unicode.format_table(rows(cloth, plan, unit), [])
 }
 

@@ -31,6 +31,10 @@ expect_text out '771.72 yd'
 expect_exit 2 scarf --sett 0
 expect_text err 'has to be more than 0'
 
+scarf_to_full_disk() { scarf > /dev/full; }
+expect_exit 1 scarf_to_full_disk
+expect_text err 'the output is incomplete'
+
 expect_exit 0 "$PROGRAM" --help
 expect_text out usage
 
