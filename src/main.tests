@@ -1,5 +1,7 @@
-// These tests run the real main on a simulated machine. Their figures were worked out by hand.
+// These tests run the real main on a simulated machine. Their fixed figures were worked out by
+// hand.
 import server/scenarios { CommandResult, run_command }
+import ./model { Request }
 
 // The four losses differ, so that mixing up the warp's and the weft's would show.
 const scarf: List<Text> = [
@@ -52,6 +54,12 @@ test "a weft with its own density, in centimeters, with one repeat and no waste"
     """
   with_tool(() => {
     expect run_scarf("--unit cm --picks '4 1/2' --repeat 300 --waste 0") == CommandResult { stdout }
+  })
+}
+
+test "any cloth, however it's written, gets the model's report" (request: Request) with scenarios {
+  with_tool(() => {
+    expect run_command(request.arguments()) == CommandResult { stdout: request.report() }
   })
 }
 

@@ -1,0 +1,147 @@
+// A plain model of the whole command, written from SPEC.md and NOTES.md. It shares no code with the
+// program. It searches for the least count that will do, where the program divides and rounds.
+
+type Units = Int where 0 <= it <= 60
+type AboveZero = Int where 1 <= it <= 60
+type Parts = Int where 1 <= it <= 16
+type Hundredths = Int where 1 <= it <= 99
+type Percent = Int where 0 <= it <= 99
+type Thousandths = Int where 0 <= it <= 999
+
+// Each way to write a number that's above 0.
+pub type Number =
+  | whole(AboveZero)
+  | decimal(Units, Hundredths)
+  | quotient(AboveZero, Parts)
+  | mixed(Units, Parts, Parts)
+
+// Each way to write a loss.
+pub type Share =
+  | percent(Percent)
+  | percent_and_a_half(Percent)
+  | decimal(Thousandths)
+  | odds(Units, Parts)
+
+pub type System = unstated | inches | cm
+
+pub data Request {
+  width: Number,
+  length: Number,
+  sett: Number,
+  repeat: AboveZero,
+  waste: Number?,  // none is written as 0
+  warp_take_up: Share,
+  warp_shrinkage: Share,
+  weft_take_up: Share,
+  weft_shrinkage: Share,
+  picks: Number?,
+  system: System,
+}
+
+data Exact { top: i128, bottom: i128 = 1 }
+
+fn Exact.times(self, other: Exact) -> Exact {
+  Exact { top: @top * other.top, bottom: @bottom * other.bottom }
+}
+
+fn Exact.inverse(self) -> Exact { Exact { top: @bottom, bottom: @top } }
+
+fn Exact.reaches(self, other: Exact) -> Bool { @top * other.bottom >= other.top * @bottom }
+
+fn Number.written(self) -> Text {
+  match self {
+    :whole(units) => "{units}"
+    :decimal(units, hundredths) => "{units}.{hundredths.zero_pad(2)}"
+    :quotient(above, below) => "{above}/{below}"
+    :mixed(units, above, below) => "'{units} {above}/{below}'"
+  }
+}
+
+fn Number.value(self) -> Exact {
+  match self {
+    :whole(units) => Exact { top: units }
+    :decimal(units, hundredths) => Exact { top: units * 100 + hundredths, bottom: 100 }
+    :quotient(above, below) => Exact { top: above, bottom: below }
+    :mixed(units, above, below) => Exact { top: units * below + above, bottom: below }
+  }
+}
+
+fn Share.written(self) -> Text {
+  match self {
+    :percent(lost) => "{lost}%"
+    :percent_and_a_half(lost) => "{lost}.5%"
+    :decimal(lost) => "0.{lost.zero_pad(3)}"
+    :odds(lost, left) => "{lost}/{lost + left}"
+  }
+}
+
+fn Share.left(self) -> Exact {
+  match self {
+    :percent(lost) => Exact { top: 100 - lost, bottom: 100 }
+    :percent_and_a_half(lost) => Exact { top: 199 - 2 * lost, bottom: 200 }
+    :decimal(lost) => Exact { top: 1000 - lost, bottom: 1000 }
+    :odds(lost, left) => Exact { top: left, bottom: lost + left }
+  }
+}
+
+pub fn Request.arguments(self) -> Text {
+  [
+    "--width {@width.written()} --length {@length.written()} --sett {@sett.written()}",
+    "--repeat {@repeat} --waste {@waste?.written() else "0"}",
+    "--warp-take-up {@warp_take_up.written()} --warp-shrinkage {@warp_shrinkage.written()}",
+    "--weft-take-up {@weft_take_up.written()} --weft-shrinkage {@weft_shrinkage.written()}",
+    if @picks is some(picks) { "--picks {picks.written()}" } else { "" },
+    if @system is :unstated { "" } else { "--unit {@system.name}" },
+  ].join(" ")
+}
+
+// The least count of steps that reaches the goal, which is above 0.
+fn steps_to_reach(goal: Exact, step: Exact) -> i128 {
+  var too_few: i128 = 0, enough: i128 = 1
+  while not step.times(Exact { top: enough }).reaches(goal) { enough *= 2 }
+  while enough - too_few > 1 {
+    middle = (too_few + enough) / 2
+    if step.times(Exact { top: middle }).reaches(goal) { enough = middle } else { too_few = middle }
+  }
+
+  enough
+}
+
+fn figure(amount: Exact) -> Text {
+  hundredths = steps_to_reach(amount, Exact { top: 1, bottom: 100 })
+  "{hundredths / 100}.{Int(hundredths % 100).zero_pad(2)}".without_trailing_zeros()
+}
+
+pub fn Request.report(self) -> Text {
+  (unit, yarn_unit, units_in_it) = if @system is :cm { ("cm", "m", 100) } else { ("in", "yd", 36) }
+  to_yarn_unit = Exact { top: 1, bottom: units_in_it }
+  width_left = @weft_take_up.left().times(@weft_shrinkage.left())
+  length_left = @warp_take_up.left().times(@warp_shrinkage.left())
+
+  repeat_width = Exact { top: @repeat }.times(@sett.value().inverse())
+  repeats = steps_to_reach(@width.value(), repeat_width.times(width_left))
+  ends = repeats * @repeat
+  loom_width = repeat_width.times(Exact { top: repeats })
+
+  woven = @length.value().times(length_left.inverse())
+  waste = @waste?.value() else Exact { top: 0 }
+  end_length = Exact {
+    top: woven.top * waste.bottom + waste.top * woven.bottom,
+    bottom: woven.bottom * waste.bottom,
+  }
+
+  density = (@picks else @sett).value()
+  picks = steps_to_reach(@length.value(), density.inverse().times(length_left))
+
+  """
+    Warp ends         {ends} ({repeats} repeat{if repeats == 1 { "" } else { "s" }} of {@repeat})
+    Warp yarn         {figure(end_length.times(Exact { top: ends }).times(to_yarn_unit))} {yarn_unit}
+    Weft yarn         {figure(loom_width.times(Exact { top: picks }).times(to_yarn_unit))} {yarn_unit}
+    Finished width    {figure(loom_width.times(width_left))} {unit}
+
+    Width on loom     {figure(loom_width)} {unit}
+    Length of an end  {figure(end_length)} {unit}
+    Weft picks        {picks} ({figure(density)} per {unit})
+
+    """
+}
