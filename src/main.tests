@@ -74,8 +74,9 @@ test "a perfect fit gains no repeat, even where no decimal could write it" with 
 
 test "a size or a density of 0 is refused" with scenarios {
   option = each("--width", "--length", "--sett", "--picks")
+  zero = each("0", "0.00", "0/5", "'0 0/5'")
   with_tool(() => {
-    expect run_scarf("{option} 0") == refusal("{option}: has to be more than 0")
+    expect run_scarf("{option} {zero}") == refusal("{option}: has to be more than 0")
   })
 }
 
@@ -101,6 +102,14 @@ test "a repeat is a whole number of ends" with scenarios {
   with_tool(() => {
     expect run_scarf("--repeat 0") == refusal("--repeat: has to be at least 1")
     expect run_scarf("--repeat 2.5") == refusal("--repeat has to be an integer")
+    expect run_scarf("--repeat -8") == refusal("--repeat: has to be at least 1")
+    expect run_scarf("--repeat 9223372036854775808") == refusal("--repeat is out of range")
+  })
+}
+
+test "an unknown unit isn't taken for inches" with scenarios {
+  with_tool(() => {
+    expect run_scarf("--unit mm") == refusal("--unit has to be one of inches, cm")
   })
 }
 
