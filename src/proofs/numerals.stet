@@ -10,7 +10,6 @@ pub proof fn digits_join(units: [u8], places: [u8]) {
   if places.size > 0 {
     shorter = places[..places.size - 1]
     digits_join(units, shorter)
-    prove (units + places)[..units.size + places.size - 1] == units + shorter
   }
 }
 
@@ -19,7 +18,4 @@ pub proof fn powers_of_ten_agree(count: Int) { claim big.power(10, count) == pow
 pub proof fn same_side_of_one(a: Ratio, b: Ratio) {
   require a.equals(b)
   claim a.is_at_least(whole(1)) == b.is_at_least(whole(1))
-
-  scaling_keeps_order(a.top, a.bottom, b.bottom)
-  scaling_keeps_order(b.top, b.bottom, a.bottom)
 }

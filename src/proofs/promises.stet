@@ -4,24 +4,16 @@ part of promises
 proof fn order_carries(a: Ratio, b: Ratio, c: Ratio) {
   require a.is_at_least(b), b.is_at_least(c)
   claim a.is_at_least(c)
-
-  mul_monotonic(b.top * a.bottom, a.top * b.bottom, c.bottom)
-  mul_monotonic(c.top * b.bottom, b.top * c.bottom, a.bottom)
-  scaling_keeps_order(a.top * c.bottom, c.top * a.bottom, b.bottom)
 }
 
 proof fn times_keeps_order(a: Ratio, b: Ratio, factor: Ratio) {
   require a.is_at_least(b), factor.top >= 0
   claim a.times(factor).is_at_least(b.times(factor))
-
-  mul_monotonic(b.top * a.bottom, a.top * b.bottom, factor.top * factor.bottom)
 }
 
 proof fn minus_keeps_order(a: Ratio, b: Ratio, less: Ratio) {
   require a.is_at_least(b)
   claim a.minus(less).is_at_least(b.minus(less))
-
-  mul_monotonic(b.top * a.bottom, a.top * b.bottom, less.bottom * less.bottom)
 }
 
 proof fn factor_changes_sides(a: Ratio, b: Ratio, factor: Ratio) {
@@ -44,6 +36,8 @@ proof fn longer_end_will_do(cloth: Cloth, longer: Ratio, end_length: Ratio) {
   woven = whole(1).minus(exact(cloth.warp.take_up.share))
   washed = whole(1).minus(exact(cloth.warp.shrinkage.share))
   minus_keeps_order(longer, end_length, waste)
+
+  // It's still the longer one after take-up, and then after shrinkage.
   times_keeps_order(longer.minus(waste), end_length.minus(waste), woven)
   times_keeps_order(longer.minus(waste).times(woven), end_length.minus(waste).times(woven), washed)
   order_carries(
@@ -60,6 +54,8 @@ proof fn warp_will_do(cloth: Cloth, ends: Int, warp: Warp, yarn: Ratio, scale: R
   claim length_from_end(cloth, yarn.times(scale).over(whole(ends))).is_at_least(exact(cloth.length))
 
   factor_changes_sides(yarn, exact(warp.total), scale)
+
+  // The yarn covers the total, which is an end's length for every end.
   order_carries(yarn.times(scale), exact(warp.total), exact(warp.end_length).times(whole(ends)))
   factor_changes_sides(yarn.times(scale), exact(warp.end_length), whole(ends))
   longer_end_will_do(cloth, yarn.times(scale).over(whole(ends)), exact(warp.end_length))
@@ -79,7 +75,11 @@ proof fn weft_will_do(cloth: Cloth, plan: Plan, yarn: Ratio, scale: Ratio) {
 
   factor_changes_sides(yarn, total, scale)
   order_carries(yarn.times(scale), total, loom_width.times(picks))
+
+  // The width on the loom is that of the ends at the sett.
   factor_changes_sides(loom_width, ends, sett)
   times_keeps_order(loom_width, ends.over(sett), picks)
+
+  // So yarn that covers the total takes every pick across all of the ends.
   order_carries(yarn.times(scale), loom_width.times(picks), ends.over(sett).times(picks))
 }
