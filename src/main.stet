@@ -66,6 +66,7 @@ fn main() -> u8 {
 
   // Options that were accepted get their report unless it can't be written, and no others do.
   claim after cli.read<Options>(_, _, _, _, _) returned _ { io.write_stdout called }
+  claim result == 0 or cli.read<Options>(_, _, _, _, _) failed or io.write_stdout failed
   claim before io.write_stdout(_) { cli.read<Options>(_, _, _, _, _) returned _ }
 
   options = cli.read<Options>("sett") catch e { return cli.report(e) }
