@@ -27,17 +27,47 @@ length is rounded up to a hundredth, only as it's printed. The totals have no sa
 that. The exit code is 2 for a missing or senseless number, and 1 if the report can't be written.
 
 ## What's proved
-For every cloth that the calculation finishes on:
+**If you go by the report's figures,** for every cloth and in both units (src/promises.stet):
 - The ends make whole repeats, the cloth is at least as wide as you asked, and with one repeat less
-  it wouldn't be. The widths, on the loom and finished, are exactly those of that many ends.
-- Each end gives exactly the length that you asked for, after the waste and both losses, and the
-  warp total is that much for every end.
-- The picks are the fewest that reach that length, and the weft total is that many crossings of the
-  whole warp.
+  it wouldn't be.
+- The warp yarn, shared evenly among the ends, gives at least the length that you asked for, after
+  the waste and both losses. So does an end that's cut to the printed length. But cutting every end
+  to that rounded-up length can take a little more than the printed total (see NOTES.md).
+- The picks reach that length, and the weft yarn takes each of them across all of the ends, at the
+  sett and the picks per unit that you gave.
+
+**The plan is exact** (src/plan.stet):
+- The widths, on the loom and finished, are exactly those of that many ends.
+- Each end gives exactly the length that you asked for, and the warp total is that much for every
+  end. The picks are the fewest that reach that length, and the weft total is that many crossings.
 - The warp is never narrower on the loom than the cloth should be, and no end is shorter than the
   cloth and the waste together.
-- Rounding a figure to hundredths never lowers it, and adds less than a hundredth.
+
+**The report says what the plan does** (src/report.stet). Beside their own labels, the ends and the
+picks are the plan's, and the two totals, the two widths and the length of an end are rounded up by
+less than a hundredth of the unit that's shown. That includes converting to yards or meters.
+
+**A number is read at its written value** (src/numerals.stet gives the forms). Every size, density
+or waste in one of those forms is read exactly, and any other text is refused. The same holds for a
+loss, which is also refused at 100% or more.
+
+**Every accepted cloth gets its report** (src/main.stet). No command line crashes the program, and
+reading a number, planning and wording the report always finish. A run that plans a cloth and exits
+with 0 has printed that report and nothing else, and refused options get no report.
+
+## Where the proofs stop
+- They leave out running out of memory, or of stack in the `big` library. A script tries the longest
+  numbers that a command line can hold.
+- They rely on the claims of Stet's own libraries, such as `big`'s arithmetic.
+- They take the weaving to be as NOTES.md describes, with no yarn for selvedges or hems.
 
 ## What's only tested
-Reading the options, converting to yards or meters, and writing each figure in its place in the
-report. That a size, a sett or a repeat is above 0, and a loss is below 100%, is checked on every run.
+- That each option reaches the right part of the cloth, that `--picks` defaults to the sett and
+  `--unit` to inches, and how `--repeat` and `--unit` are read.
+- Lining the rows up as a table, and the remarks in brackets after the ends and the picks.
+- The messages, and the exit codes for a refusal and for a report that can't be written.
+
+One test covers the first two together: it draws cloths, written in every form, and compares the
+command's whole output with that of a plain model (src/model.tests).
+
+That a size, a density or a repeat is above 0 is checked on every run, as its option is read.
