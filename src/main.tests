@@ -72,6 +72,15 @@ test "a perfect fit gains no repeat, even where no decimal could write it" with 
   })
 }
 
+test "the warp yarn covers every end at the printed length" with scenarios {
+  with_tool(() => {
+    printed = run_scarf("--width 50 --sett 48").stdout
+    expect printed.contains("Warp ends         2872 (")
+    expect printed.contains("Length of an end  96.47 in")
+    expect printed.contains("Warp yarn         7696.17 yd")  // 2872 * 96.47 / 36 is 7696.162...
+  })
+}
+
 test "a size or a density of 0 is refused" with scenarios {
   option = each("--width", "--length", "--sett", "--picks")
   zero = each("0", "0.00", "0/5", "'0 0/5'")
