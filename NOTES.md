@@ -16,8 +16,8 @@
 ## Rules that must always hold
 1. My cloth never comes out narrower than I asked for.
 2. I get whole pattern repeats, and no more than I need. A perfect fit gains no extra repeat.
-3. I don't run out of warp: there's enough for every end to give my full finished length, after the
-   waste and both losses.
+3. I don't run out of warp: there's enough to cut every end to the printed length, and that gives my
+   full finished length, after the waste and both losses.
 4. I don't run out of weft: there's enough to cross all of those ends, for the full length.
 5. The figures that I read are never less than what was worked out.
 6. A number that makes no sense, such as a sett of 0 or a loss of 100%, is refused and not guessed at.

@@ -45,6 +45,15 @@ pub proof fn ends_are_long_enough(cloth: Cloth, unit: Unit) {
   }
 }
 
+// The printed warp yarn is enough to cut all of the printed ends to the printed length.
+pub proof fn every_end_can_be_cut(cloth: Cloth, unit: Unit) {
+  spec printed = rows(cloth, plan_for(cloth), unit)
+  claim count_in(beside(printed, 0, "Warp ends")) is some(ends)
+    and length_in(beside(printed, 6, "Length of an end"), unit) is some(end_length)
+    and yarn_in(beside(printed, 1, "Warp yarn"), unit) is some(yarn)
+    and yarn.times(yard_or_meter(unit)).is_at_least(end_length.times(whole(ends)))
+}
+
 // The printed picks give the full length, and the printed weft yarn takes each of them across all
 // of the printed ends.
 pub proof fn weft_lasts(cloth: Cloth, unit: Unit) {
