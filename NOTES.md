@@ -7,11 +7,10 @@
 - **Over what length are the picks counted?** The program counts them over the warp that gets woven,
   before take-up and shrinkage, as the sett counts ends before either loss. Counting them after
   take-up would give less weft, so this is the reading that can't leave the weaver short.
-- **Should the totals allow for the rounding of the other printed figures?** They come from exact
-  lengths, as the spec's exact fractions suggest. So a weaver who buys just the printed warp total,
-  and cuts every end to the printed, rounded-up length, can be short by up to a hundredth of an inch
-  or cm for each end: 0.04 yd in the README's example. The same goes for the weft and the printed
-  width on the loom. Totals made from the rounded figures would close that, and be slightly larger.
+- **Should the warp total come from an end's printed length, or its exact one?** The weaver cuts each
+  end to the length that's printed, which is rounded up to a hundredth, so the program multiplies
+  that. The exact length would save up to a hundredth of an inch or cm for each end, 0.04 yd in the
+  README's example, but would leave the last end short.
 
 ## Rules that must always hold
 1. My cloth never comes out narrower than I asked for.
@@ -28,8 +27,8 @@
 - The waste is added once to each end, and neither loss applies to it.
 - A pick is as long as the warp is wide on the loom. A part of a pick counts as a whole one.
 - Nothing is added for selvedges, hems, fringe or samples.
-- The warp total comes from an end's exact length, so it can be a little under the number of ends
-  times the length that's printed, which is rounded up.
+- The weft total comes from the exact width on the loom, which is what a pick crosses. So it can be
+  a little under the picks times the width that's printed, which is rounded up.
 - The picks per unit are printed rounded up too, but the picks are counted from the exact number.
 - A loss with no % sign is a plain fraction: `0.5` is 50%, and `10` is refused.
 - If an option is given twice, the last one counts.

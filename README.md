@@ -9,7 +9,7 @@ Build it with `stet build`, which writes tmp/main.
     $ tmp/main --width 20 --length 60 --sett 12 --repeat 8 --waste 24 \
         --warp-take-up 10% --warp-shrinkage 8% --weft-take-up 5% --weft-shrinkage 12%
     Warp ends         288 (36 repeats of 8)
-    Warp yarn         771.72 yd
+    Warp yarn         771.76 yd
     Weft yarn         580 yd
     Finished width    20.07 in
 
@@ -23,23 +23,24 @@ All of those options are required, and `--help` describes them. There are two mo
   program takes inches and gives yarn in yards.
 
 Write a number as `12`, `12.5`, `25/2` or `'12 1/2'`, and a loss as `10%`, `0.1` or `1/10`. Each
-length is rounded up to a hundredth, only as it's printed. The totals have no safety margin beyond
-that. The exit code is 2 for a missing or senseless number, and 1 if the report can't be written.
+length is rounded up to a hundredth as it's printed, and the warp total allows for cutting every end
+to its printed length. The totals have no safety margin beyond that. The exit code is 2 for a
+missing or senseless number, and 1 if the report can't be written.
 
 ## What's proved
 **If you go by the report's figures,** for every cloth and in both units (src/promises.stet):
 - The ends make whole repeats, the cloth is at least as wide as you asked, and with one repeat less
   it wouldn't be.
-- The warp yarn, shared evenly among the ends, gives at least the length that you asked for, after
-  the waste and both losses. So does an end that's cut to the printed length. But cutting every end
-  to that rounded-up length can take a little more than the printed total (see NOTES.md).
+- The warp yarn is enough to cut every end to the printed length. Such an end gives at least the
+  length that you asked for, after the waste and both losses.
 - The picks reach that length, and the weft yarn takes each of them across all of the ends, at the
   sett and the picks per unit that you gave.
 
 **The plan is exact** (src/plan.stet):
 - The widths, on the loom and finished, are exactly those of that many ends.
-- Each end gives exactly the length that you asked for, and the warp total is that much for every
-  end. The picks are the fewest that reach that length, and the weft total is that many crossings.
+- An end is the fewest hundredths of an inch or cm that give the length that you asked for, and the
+  warp total is that much for every end. The picks are the fewest that reach the length, and the
+  weft total is that many crossings.
 - The warp is never narrower on the loom than the cloth should be, and no end is shorter than the
   cloth and the waste together.
 

@@ -2,6 +2,7 @@
 import big { Nat }
 import system
 import ./numerals { decimal_value, is_read_as, number_value, quotient_value }
+import ./ratio { Ratio, exact }
 
 // Fractions aren't reduced, since no calculation here is long enough to gain from it. So `==` tells
 // 1/2 from 2/4.
@@ -41,6 +42,14 @@ pub fn Fraction.ceiling(self) -> Nat {
   division = @numerator.div_rem(@denominator) else panic("a denominator is never 0")
   if division.remainder.is_zero() { return division.quotient }
   division.quotient.add(Nat.from_u64(1))
+}
+
+// Returns the fewest hundredths that reach this fraction.
+pub fn Fraction.hundredths(self) -> Nat {
+  claim Ratio { top: result.value(), bottom: 100 }.is_at_least(exact(self))
+  claim not Ratio { top: result.value() - 1, bottom: 100 }.is_at_least(exact(self))
+
+  @times(Fraction.whole(Nat.from_u64(100))).ceiling()
 }
 
 pub Fraction is Shown, FromText {

@@ -28,7 +28,7 @@ fn refusal(message: Str) -> CommandResult {
 test "a balanced weave, in inches" with scenarios {
   stdout = """
     Warp ends         288 (36 repeats of 8)
-    Warp yarn         771.72 yd
+    Warp yarn         771.76 yd
     Weft yarn         580 yd
     Finished width    20.07 in
 
@@ -43,7 +43,7 @@ test "a balanced weave, in inches" with scenarios {
 test "a weft with its own density, in centimeters, with one repeat and no waste" with scenarios {
   stdout = """
     Warp ends         300 (1 repeat of 300)
-    Warp yarn         217.4 m
+    Warp yarn         217.41 m
     Weft yarn         81.75 m
     Finished width    20.9 cm
 

@@ -125,10 +125,12 @@ pub fn Request.report(self) -> Text {
 
   woven = @length.value().times(length_left.inverse())
   waste = @waste?.value() else Exact { top: 0 }
-  end_length = Exact {
+  needed = Exact {
     top: woven.top * waste.bottom + waste.top * woven.bottom,
     bottom: woven.bottom * waste.bottom,
   }
+
+  end_length = Exact { top: steps_to_reach(needed, Exact { top: 1, bottom: 100 }), bottom: 100 }
 
   density = (@picks else @sett).value()
   picks = steps_to_reach(@length.value(), density.inverse().times(length_left))

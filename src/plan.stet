@@ -93,20 +93,25 @@ fn threading(cloth: Cloth) -> Threading {
 fn Cloth.length_to_weave(self) -> Fraction { @length.over(@warp.kept()) }
 
 fn warp_for(cloth: Cloth, ends: Nat) -> Warp {
-  // Each end gives exactly the length wanted, and there's that much for all of them.
-  claim length_from_end(cloth, exact(result.end_length)).equals(exact(cloth.length))
-  claim exact(result.total).equals(exact(result.end_length).times(whole(ends.value())))
+  spec end = exact(result.end_length)
+  spec wanted = exact(cloth.length)
+
+  // An end is the fewest hundredths that give the length, and there's that much for all of them.
+  claim end.bottom == 100
+  claim length_from_end(cloth, end).is_at_least(wanted)
+  claim not length_from_end(cloth, Ratio { top: end.top - 1, bottom: 100 }).is_at_least(wanted)
+  claim exact(result.total).equals(end.times(whole(ends.value())))
 
   // Whatever the losses are, no end is shorter than the finished cloth and the waste together.
-  claim exact(result.end_length).minus(exact(cloth.waste)).is_at_least(exact(cloth.length)) by {
-    losses_never_add(
-      cloth.warp,
-      exact(result.end_length).minus(exact(cloth.waste)),
-      exact(cloth.length),
-    )
+  claim end.minus(exact(cloth.waste)).is_at_least(wanted) by {
+    losses_never_add(cloth.warp, end.minus(exact(cloth.waste)), wanted)
   }
 
-  end_length = cloth.length_to_weave().plus(cloth.waste)
+  // The weaver cuts each end to the length that's printed, so round it before it's multiplied.
+  needed = cloth.length_to_weave().plus(cloth.waste)
+  end_length = Fraction { numerator: needed.hundredths(), denominator: Nat.from_u64(100) }
+  proof end_reaches(cloth, exact(needed), exact(end_length))
+  proof end_reaches(cloth, exact(needed), Ratio { top: exact(end_length).top - 1, bottom: 100 })
   Warp { end_length, total: end_length.times(Fraction.whole(ends)) }
 }
 

@@ -46,6 +46,12 @@ test "the waste is added after the losses, once to each end" {
   expect is_same_number(warp.total, ratio(20_000))
 }
 
+test "an end is rounded up to a hundredth, and the total is made of such ends" {
+  warp = plan_for(Cloth { ..scarf(ratio(81, 10)), length: ratio(57_001, 1000) }).warp
+  expect is_same_number(warp.end_length, ratio(10_001, 100))
+  expect is_same_number(warp.total, ratio(20_002))
+}
+
 test "the yarn totals follow from the rounded count" {
   plan = plan_for(scarf(ratio(82, 10)))  // This needs about 202.5 ends, and gets 208.
   expect is_same_number(plan.warp.total, ratio(20_800))
@@ -94,7 +100,8 @@ test "the plan matches adding one repeat, and one pick, at a time" (
   ends = threads_to_cover(width_eighths, sett, repeat, weft)
   picks = threads_to_cover(length_eighths, picks_per_unit, 1, warp)
   kept = (100 - warp.0) * (100 - warp.1)
+  end_hundredths = (length_eighths * 125_000).ceil_div(kept) + Int(waste) * 100
   expect plan.threading.ends == nat(ends)
-  expect is_same_number(plan.warp.total, ratio(ends * (length_eighths * 1250 + waste * kept), kept))
+  expect is_same_number(plan.warp.total, ratio(ends * end_hundredths, 100))
   expect is_same_number(plan.weft.total, ratio(picks * ends, sett))
 }

@@ -52,6 +52,12 @@ pub proof fn every_end_can_be_cut(cloth: Cloth, unit: Unit) {
     and length_in(beside(printed, 6, "Length of an end"), unit) is some(end_length)
     and yarn_in(beside(printed, 1, "Warp yarn"), unit) is some(yarn)
     and yarn.times(yard_or_meter(unit)).is_at_least(end_length.times(whole(ends)))
+
+  plan = plan_for(cloth)
+  if length_in(beside(printed, 6, "Length of an end"), unit) is some(cut)
+      and yarn_in(beside(printed, 1, "Warp yarn"), unit) is some(yarn) {
+    cuts_fit(plan.threading.ends.value(), plan.warp, cut, yarn, yard_or_meter(unit))
+  }
 }
 
 // The printed picks give the full length, and the printed weft yarn takes each of them across all

@@ -41,9 +41,11 @@ spec fn amount_in(cell: [u8], symbol: [u8]) -> Ratio? {
   if rest == some(symbol) { decimal_value(number) } else { none }
 }
 
-// There's a figure, it isn't below the amount, and it's over by less than a hundredth.
+// There's a figure, it isn't below the amount, and it's over by less than a hundredth. An amount
+// that's in hundredths already is shown as it is.
 pub spec fn is_rounded_up(figure: Ratio?, amount: Ratio) -> Bool {
   figure is some(shown)
     and shown.is_at_least(amount)
     and not shown.minus(Ratio { top: 1, bottom: 100 }).is_at_least(amount)
+    and (amount.bottom != 100 or shown.equals(amount))
 }

@@ -80,10 +80,11 @@ fn Unit.yarn(self, length: Fraction) -> Text {
   "{figure(length.over(Fraction.whole(Nat.from_u64(@per_yarn_unit))))} {@yarn_symbol}"
 }
 
+// Rounds up, so that a yarn total is never short and a width never looks narrower than was asked.
 fn figure(number: Fraction) -> Text {
   claim is_rounded_up(decimal_value(result), exact(number))
 
-  with_two_places(hundredths(number))
+  with_two_places(number.hundredths())
 }
 
 // Writes a number of hundredths as a decimal, with no zeros at the end of its places.
@@ -96,12 +97,4 @@ fn with_two_places(count: Nat) -> Text {
   units = split.quotient.decimal()
   if part == 0 { return units }
   if part % 10 == 0 { "{units}.{part / 10}" } else { "{units}.{part / 10}{part % 10}" }
-}
-
-// Rounds up, so that a yarn total is never short and a width never looks narrower than was asked.
-fn hundredths(number: Fraction) -> Nat {
-  claim Ratio { top: result.value(), bottom: 100 }.is_at_least(exact(number))
-  claim not Ratio { top: result.value() - 1, bottom: 100 }.is_at_least(exact(number))
-
-  number.times(Fraction.whole(Nat.from_u64(100))).ceiling()
 }

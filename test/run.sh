@@ -26,7 +26,7 @@ scarf() {
 
 expect_exit 0 scarf
 expect_text out '288 (36 repeats of 8)'
-expect_text out '771.72 yd'
+expect_text out '771.76 yd'
 
 expect_exit 2 scarf --sett 0
 expect_text err 'has to be more than 0'

@@ -29,7 +29,7 @@ proof fn some_ends_are_needed(cloth: Cloth, ends: Int) {
 
 proof fn longer_end_will_do(cloth: Cloth, longer: Ratio, end_length: Ratio) {
   require longer.is_at_least(end_length)
-  require length_from_end(cloth, end_length).equals(exact(cloth.length))
+  require length_from_end(cloth, end_length).is_at_least(exact(cloth.length))
   claim length_from_end(cloth, longer).is_at_least(exact(cloth.length))
 
   waste = exact(cloth.waste)
@@ -50,7 +50,7 @@ proof fn longer_end_will_do(cloth: Cloth, longer: Ratio, end_length: Ratio) {
 proof fn warp_will_do(cloth: Cloth, ends: Int, warp: Warp, yarn: Ratio, scale: Ratio) {
   require ends > 0, scale.top > 0, yarn.is_at_least(exact(warp.total).over(scale))
   require exact(warp.total).equals(exact(warp.end_length).times(whole(ends)))
-  require length_from_end(cloth, exact(warp.end_length)).equals(exact(cloth.length))
+  require length_from_end(cloth, exact(warp.end_length)).is_at_least(exact(cloth.length))
   claim length_from_end(cloth, yarn.times(scale).over(whole(ends))).is_at_least(exact(cloth.length))
 
   factor_changes_sides(yarn, exact(warp.total), scale)
@@ -59,6 +59,21 @@ proof fn warp_will_do(cloth: Cloth, ends: Int, warp: Warp, yarn: Ratio, scale: R
   order_carries(yarn.times(scale), exact(warp.total), exact(warp.end_length).times(whole(ends)))
   factor_changes_sides(yarn.times(scale), exact(warp.end_length), whole(ends))
   longer_end_will_do(cloth, yarn.times(scale).over(whole(ends)), exact(warp.end_length))
+}
+
+proof fn cuts_fit(ends: Int, warp: Warp, cut: Ratio, yarn: Ratio, scale: Ratio) {
+  spec end_length = exact(warp.end_length)
+  spec total = exact(warp.total)
+
+  require ends >= 0, scale.top > 0, yarn.is_at_least(total.over(scale))
+  require total.equals(end_length.times(whole(ends))), cut.equals(end_length)
+
+  claim yarn.times(scale).is_at_least(cut.times(whole(ends)))
+
+  factor_changes_sides(yarn, total, scale)
+  order_carries(yarn.times(scale), total, end_length.times(whole(ends)))
+  times_keeps_order(end_length, cut, whole(ends))
+  order_carries(yarn.times(scale), end_length.times(whole(ends)), cut.times(whole(ends)))
 }
 
 proof fn weft_will_do(cloth: Cloth, plan: Plan, yarn: Ratio, scale: Ratio) {
