@@ -69,6 +69,10 @@ fn main() -> u8 {
   claim result == 0 or cli.read<Options>(_, _, _, _, _) failed or io.write_stdout failed
   claim before io.write_stdout(_) { cli.read<Options>(_, _, _, _, _) returned _ }
 
+  // Nothing reaches standard output by another route, except what `cli` prints itself.
+  claim never uses Console except [cli.read, cli.report, io.write_stdout]
+
+  // For --help, `read` prints the help and ends the program, so the claims on `result` don't apply.
   options = cli.read<Options>("sett") catch e { return cli.report(e) }
   cloth = options.cloth()
   io.write_stdout(report(cloth, plan_for(cloth), options.unit)) catch e {
