@@ -35,9 +35,9 @@ proof fn longer_end_will_do(cloth: Cloth, longer: Ratio, end_length: Ratio) {
   waste = exact(cloth.waste)
   woven = whole(1).minus(exact(cloth.warp.take_up.share))
   washed = whole(1).minus(exact(cloth.warp.shrinkage.share))
-  minus_keeps_order(longer, end_length, waste)
 
-  // It's still the longer one after take-up, and then after shrinkage.
+  // It's still the longer one after the waste, after take-up, and then after shrinkage.
+  minus_keeps_order(longer, end_length, waste)
   times_keeps_order(longer.minus(waste), end_length.minus(waste), woven)
   times_keeps_order(longer.minus(waste).times(woven), end_length.minus(waste).times(woven), washed)
   order_carries(
@@ -52,8 +52,6 @@ proof fn warp_will_do(cloth: Cloth, ends: Int, warp: Warp, yarn: Ratio, scale: R
   require exact(warp.total).equals(exact(warp.end_length).times(whole(ends)))
   require length_from_end(cloth, exact(warp.end_length)).is_at_least(exact(cloth.length))
   claim length_from_end(cloth, yarn.times(scale).over(whole(ends))).is_at_least(exact(cloth.length))
-
-  factor_changes_sides(yarn, exact(warp.total), scale)
 
   // The yarn covers the total, which is an end's length for every end.
   order_carries(yarn.times(scale), exact(warp.total), exact(warp.end_length).times(whole(ends)))
@@ -72,6 +70,8 @@ proof fn cuts_fit(ends: Int, warp: Warp, cut: Ratio, yarn: Ratio, scale: Ratio) 
 
   factor_changes_sides(yarn, total, scale)
   order_carries(yarn.times(scale), total, end_length.times(whole(ends)))
+
+  // The ends that are cut are no longer than those that the total is made of.
   times_keeps_order(end_length, cut, whole(ends))
   order_carries(yarn.times(scale), end_length.times(whole(ends)), cut.times(whole(ends)))
 }
