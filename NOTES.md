@@ -3,7 +3,8 @@
 ## Open questions about the spec
 - **How closely is the weft packed?** The weft total depends on it, and the spec's inputs leave it
   out. The program assumes a balanced weave, with as many picks (weft rows) per unit as the sett.
-  `--picks` says otherwise, and the report always shows which was used.
+  `--picks` says otherwise, and the report always shows which was used. A weft-faced rug at a
+  sett of 4 and 30 picks gets under a seventh of its weft if that's left out. Should it be required?
 - **Over what length are the picks counted?** The program counts them over the warp that gets woven,
   before take-up and shrinkage, as the sett counts ends before either loss. Counting them after
   take-up would give less weft, so this is the reading that can't leave the weaver short.
@@ -11,6 +12,12 @@
   end to the length that's printed, which is rounded up to a hundredth, so the program multiplies
   that. The exact length would save up to a hundredth of an inch or cm for each end, 0.04 yd in the
   README's example, but would leave the last end short.
+- **Should the finished width be rounded up?** It is, so that it never looks narrower than was asked
+  for. But the README's 20.07 in is really 20.064, and asking for 20.07 takes another repeat.
+  Rounding down would mend that, and show a perfect fit of 13 1/3 as 13.33.
+- **Should the picks per unit be printed exactly?** They're rounded up, but the picks are counted
+  from the exact number. A weaver who asks for 400 in at 12 1/8, and beats to the printed 12.13,
+  finishes 0.13 in short.
 
 ## Rules that must always hold
 1. My cloth never comes out narrower than I asked for.
@@ -29,6 +36,5 @@
 - Nothing is added for selvedges, hems, fringe or samples.
 - The weft total comes from the exact width on the loom, which is what a pick crosses. So it can be
   a little under the picks times the width that's printed, which is rounded up.
-- The picks per unit are printed rounded up too, but the picks are counted from the exact number.
 - A loss with no % sign is a plain fraction: `0.5` is 50%, and `10` is refused.
 - If an option is given twice, the last one counts.
