@@ -81,6 +81,24 @@ test "the warp yarn covers every end at the printed length" with scenarios {
   })
 }
 
+test "beating to the printed picks per inch gives the full length" with scenarios {
+  // At 12.13 per inch, these picks would finish at 399.87 in.
+  stdout = """
+    Warp ends         288 (36 repeats of 8)
+    Warp yarn         4056.8 yd
+    Weft yarn         3905.34 yd
+    Finished width    20.07 in
+
+    Width on loom     24 in
+    Length of an end  507.1 in
+    Weft picks        5858 (12 1/8 per in)
+
+    """
+  with_tool(() => {
+    expect run_scarf("--length 400 --picks '12 1/8'") == CommandResult { stdout }
+  })
+}
+
 test "a size or a density of 0 is refused" with scenarios {
   option = each("--width", "--length", "--sett", "--picks")
   zero = each("0", "0.00", "0/5", "'0 0/5'")
