@@ -27,6 +27,8 @@
 4. I don't run out of weft: there's enough to cross all of those ends, for the full length.
 5. The figures that I read are never less than what was worked out.
 6. A number that makes no sense, such as a sett of 0 or a loss of 100%, is refused and not guessed at.
+7. If I weave the printed number of picks at the printed picks per unit, my cloth is never shorter
+   than I asked for.
 
 ## Other rules
 - Shrinkage is a share of what's left after take-up, so two losses of 10% leave 81%.

@@ -40,9 +40,11 @@ pub spec fn length_from_end(cloth: Cloth, end_length: Ratio) -> Ratio {
   after(cloth.warp, end_length.minus(exact(cloth.waste)))
 }
 
-// The finished length that this many picks give.
-pub spec fn length_from_picks(cloth: Cloth, picks: Int) -> Ratio {
-  after(cloth.warp, whole(picks).over(exact(cloth.picks_per_unit)))
+// The finished length that this many picks give, if they're beaten to this many per unit.
+pub spec fn length_from_picks(cloth: Cloth, picks: Int, per_unit: Ratio) -> Ratio {
+  require per_unit.top > 0
+
+  after(cloth.warp, whole(picks).over(per_unit))
 }
 
 pub fn plan_for(cloth: Cloth) -> Plan {
@@ -116,11 +118,12 @@ fn warp_for(cloth: Cloth, ends: Nat) -> Warp {
 }
 
 fn weft_for(cloth: Cloth, loom_width: Fraction) -> Weft {
+  spec per_unit = exact(cloth.picks_per_unit)
   spec wanted = exact(cloth.length)
 
   // The picks are the fewest that reach the length, and each crosses the whole warp.
-  claim length_from_picks(cloth, result.picks.value()).is_at_least(wanted)
-  claim not length_from_picks(cloth, result.picks.value() - 1).is_at_least(wanted)
+  claim length_from_picks(cloth, result.picks.value(), per_unit).is_at_least(wanted)
+  claim not length_from_picks(cloth, result.picks.value() - 1, per_unit).is_at_least(wanted)
   claim exact(result.total).equals(exact(loom_width).times(whole(result.picks.value())))
 
   picks_needed = cloth.length_to_weave().times(cloth.picks_per_unit)

@@ -26,8 +26,11 @@ spec fn left_by(losses: Losses) -> Ratio {
 
 // Running forward from a number of picks agrees with running backward from the length.
 proof fn picks_reach(cloth: Cloth, needed: Ratio, picks: Int) {
-  require needed == exact(cloth.length).over(left_by(cloth.warp)).times(exact(cloth.picks_per_unit))
-  claim length_from_picks(cloth, picks).is_at_least(exact(cloth.length))
+  spec per_unit = exact(cloth.picks_per_unit)
+
+  require needed == exact(cloth.length).over(left_by(cloth.warp)).times(per_unit)
+
+  claim length_from_picks(cloth, picks, per_unit).is_at_least(exact(cloth.length))
     == whole(picks).is_at_least(needed)
 }
 
