@@ -15,9 +15,6 @@
 - **Should the finished width be rounded up?** It is, so that it never looks narrower than was asked
   for. But the README's 20.07 in is really 20.064, and asking for 20.07 takes another repeat.
   Rounding down would mend that, and show a perfect fit of 13 1/3 as 13.33.
-- **Should the picks per unit be printed exactly?** They're rounded up, but the picks are counted
-  from the exact number. A weaver who asks for 400 in at 12 1/8, and beats to the printed 12.13,
-  finishes 0.13 in short.
 
 ## Rules that must always hold
 1. My cloth never comes out narrower than I asked for.

@@ -24,8 +24,9 @@ All of those options are required, and `--help` describes them. There are two mo
 
 Write a number as `12`, `12.5`, `25/2` or `'12 1/2'`, and a loss as `10%`, `0.1` or `1/10`. Each
 length is rounded up to a hundredth as it's printed, and the warp total allows for cutting every end
-to its printed length. The totals have no safety margin beyond that. The exit code is 2 for a
-missing or senseless number, and 1 if the report can't be written.
+to its printed length. The totals have no safety margin beyond that. The picks per unit are shown
+just as you wrote them. The exit code is 2 for a missing or senseless number, and 1 if the report
+can't be written.
 
 ## What's proved
 **If you go by the report's figures,** for every cloth and in both units (src/promises.stet):

@@ -1,6 +1,7 @@
 import big { Nat }
 import cli
 import io
+import ./density { Density }
 import ./fraction { Fraction, Positive }
 import ./loss { Loss, Losses }
 import ./plan { Cloth, plan_for }
@@ -11,14 +12,14 @@ import ./report { Unit, report }
 data Options {
   width: Positive,       // the width wanted after washing
   length: Positive,      // the length wanted after washing
-  sett: Positive,        // ends per inch or cm on the loom
+  sett: Density,         // ends per inch or cm on the loom
   repeat: Repeat,        // ends in one pattern repeat
   waste: Fraction,       // the length of each end that's wasted in tying on
   warp_take_up: Loss,    // length lost in weaving
   warp_shrinkage: Loss,  // length then lost in washing
   weft_take_up: Loss,    // width lost in weaving
   weft_shrinkage: Loss,  // width then lost in washing
-  picks: Positive?,      // weft rows per inch or cm on the loom (default: the sett)
+  picks: Density?,       // weft rows per inch or cm on the loom (default: the sett)
   unit: Unit = :inches,  // the unit of every length, and of the sett
 }
 

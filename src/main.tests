@@ -49,7 +49,7 @@ test "a weft with its own density, in centimeters, with one repeat and no waste"
 
     Width on loom     25 cm
     Length of an end  72.47 cm
-    Weft picks        327 (4.5 per cm)
+    Weft picks        327 (4 1/2 per cm)
 
     """
   with_tool(() => {
@@ -96,6 +96,39 @@ test "beating to the printed picks per inch gives the full length" with scenario
     """
   with_tool(() => {
     expect run_scarf("--length 400 --picks '12 1/8'") == CommandResult { stdout }
+  })
+}
+
+test "the picks per unit, or else the sett, are shown just as they were written" with scenarios {
+  option = each("--picks", "--sett")
+  written = each("12.5", "12.50", "012.500", "25/2", "50/4", "12 1/2", "11 3/2")
+  with_tool(() => {
+    expect run_scarf("{option} '{written}'").stdout.ends_with("  906 ({written} per in)\n")
+  })
+}
+
+test "a decimal density neither loses a place nor gains a digit" with scenarios {
+  with_tool(() => {
+    expect run_scarf("--picks 12.125").stdout.ends_with("  879 (12.125 per in)\n")
+    expect run_scarf("--picks .5").stdout.ends_with("  37 (.5 per in)\n")
+    expect run_scarf("--picks 12.").stdout.ends_with("  870 (12. per in)\n")
+  })
+}
+
+test "of a density that's given twice, the one that counts is shown" with scenarios {
+  stdout = """
+    Warp ends         288 (36 repeats of 8)
+    Warp yarn         771.76 yd
+    Weft yarn         604 yd
+    Finished width    20.07 in
+
+    Width on loom     24 in
+    Length of an end  96.47 in
+    Weft picks        906 (12.50 per in)
+
+    """
+  with_tool(() => {
+    expect run_scarf("--picks 16 --picks 12.50 --unit inches") == CommandResult { stdout }
   })
 }
 

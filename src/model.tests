@@ -53,7 +53,7 @@ fn Number.written(self) -> Text {
     :whole(units) => "{units}"
     :decimal(units, hundredths) => "{units}.{hundredths.zero_pad(2)}"
     :quotient(above, below) => "{above}/{below}"
-    :mixed(units, above, below) => "'{units} {above}/{below}'"
+    :mixed(units, above, below) => "{units} {above}/{below}"
   }
 }
 
@@ -86,11 +86,11 @@ fn Share.left(self) -> Exact {
 
 pub fn Request.arguments(self) -> Text {
   [
-    "--width {@width.written()} --length {@length.written()} --sett {@sett.written()}",
-    "--repeat {@repeat} --waste {@waste?.written() else "0"}",
+    "--width '{@width.written()}' --length '{@length.written()}' --sett '{@sett.written()}'",
+    "--repeat {@repeat} --waste '{@waste?.written() else "0"}'",
     "--warp-take-up {@warp_take_up.written()} --warp-shrinkage {@warp_shrinkage.written()}",
     "--weft-take-up {@weft_take_up.written()} --weft-shrinkage {@weft_shrinkage.written()}",
-    if @picks is some(picks) { "--picks {picks.written()}" } else { "" },
+    if @picks is some(picks) { "--picks '{picks.written()}'" } else { "" },
     if @system is :unstated { "" } else { "--unit {@system.name}" },
   ].join(" ")
 }
@@ -132,8 +132,8 @@ pub fn Request.report(self) -> Text {
 
   end_length = Exact { top: steps_to_reach(needed, Exact { top: 1, bottom: 100 }), bottom: 100 }
 
-  density = (@picks else @sett).value()
-  picks = steps_to_reach(@length.value(), density.inverse().times(length_left))
+  density = @picks else @sett
+  picks = steps_to_reach(@length.value(), density.value().inverse().times(length_left))
 
   """
     Warp ends         {ends} ({repeats} repeat{if repeats == 1 { "" } else { "s" }} of {@repeat})
@@ -143,7 +143,7 @@ pub fn Request.report(self) -> Text {
 
     Width on loom     {figure(loom_width)} {unit}
     Length of an end  {figure(end_length)} {unit}
-    Weft picks        {picks} ({figure(density)} per {unit})
+    Weft picks        {picks} ({density.written()} per {unit})
 
     """
 }

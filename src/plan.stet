@@ -1,5 +1,6 @@
 // Works backward from a finished cloth to what goes on the loom. All lengths are in one unit.
 import big { Nat }
+import ./density { Density }
 import ./fraction { Fraction, Positive }
 import ./loss { Losses }
 import ./ratio { Ratio, exact, whole }
@@ -12,8 +13,8 @@ type Count = Nat where not it.is_zero()
 pub data Cloth {
   width: Positive,
   length: Positive,
-  sett: Positive,
-  picks_per_unit: Positive,
+  sett: Density,
+  picks_per_unit: Density,
   ends_per_repeat: Count,
   waste: Fraction,
   warp: Losses,
@@ -26,13 +27,13 @@ pub data Warp { end_length: Fraction, total: Fraction }
 pub data Weft { picks: Nat, total: Fraction }
 
 // The claims run forward, as the weaver does, where the code runs backward.
-spec fn after(losses: Losses, length: Ratio) -> Ratio {
+pub spec fn after(losses: Losses, length: Ratio) -> Ratio {
   woven = length.times(whole(1).minus(exact(losses.take_up.share)))
   woven.times(whole(1).minus(exact(losses.shrinkage.share)))
 }
 
 pub spec fn washed_width(cloth: Cloth, ends: Int) -> Ratio {
-  after(cloth.weft, whole(ends).over(exact(cloth.sett)))
+  after(cloth.weft, whole(ends).over(exact(cloth.sett.value)))
 }
 
 // The finished length that one end of this length gives.
@@ -77,17 +78,17 @@ fn threading(cloth: Cloth) -> Threading {
 
   // Whatever the losses are, the warp is never narrower on the loom than the cloth should be.
   claim exact(result.loom_width).is_at_least(wanted) by {
-    losses_never_add(cloth.weft, whole(result.ends.value()).over(exact(cloth.sett)), wanted)
+    losses_never_add(cloth.weft, whole(result.ends.value()).over(exact(cloth.sett.value)), wanted)
   }
 
   // The widths are those of the rounded count.
-  claim exact(result.loom_width).times(exact(cloth.sett)).equals(whole(result.ends.value()))
+  claim exact(result.loom_width).times(exact(cloth.sett.value)).equals(whole(result.ends.value()))
   claim exact(result.finished_width).equals(washed_width(cloth, result.ends.value()))
 
-  ends_needed = cloth.width.over(cloth.weft.kept()).times(cloth.sett)
+  ends_needed = cloth.width.over(cloth.weft.kept()).times(cloth.sett.value)
   repeats = ends_needed.over(Fraction.whole(cloth.ends_per_repeat)).ceiling()
   ends = repeats.mul(cloth.ends_per_repeat)
-  loom_width = Fraction.whole(ends).over(cloth.sett)
+  loom_width = Fraction.whole(ends).over(cloth.sett.value)
   Threading { repeats, ends, loom_width, finished_width: loom_width.times(cloth.weft.kept()) }
 }
 
@@ -118,7 +119,7 @@ fn warp_for(cloth: Cloth, ends: Nat) -> Warp {
 }
 
 fn weft_for(cloth: Cloth, loom_width: Fraction) -> Weft {
-  spec per_unit = exact(cloth.picks_per_unit)
+  spec per_unit = exact(cloth.picks_per_unit.value)
   spec wanted = exact(cloth.length)
 
   // The picks are the fewest that reach the length, and each crosses the whole warp.
@@ -126,7 +127,7 @@ fn weft_for(cloth: Cloth, loom_width: Fraction) -> Weft {
   claim not length_from_picks(cloth, result.picks.value() - 1, per_unit).is_at_least(wanted)
   claim exact(result.total).equals(exact(loom_width).times(whole(result.picks.value())))
 
-  picks_needed = cloth.length_to_weave().times(cloth.picks_per_unit)
+  picks_needed = cloth.length_to_weave().times(cloth.picks_per_unit.value)
   picks = picks_needed.ceiling()
   proof picks_reach(cloth, exact(picks_needed), picks.value())
   proof picks_reach(cloth, exact(picks_needed), picks.value() - 1)

@@ -1,4 +1,4 @@
-import ./helpers { is_same_number, nat, ratio }
+import ./helpers { is_same_number, nat, per_unit, ratio }
 import ./loss { Loss }
 
 fn percents(take_up: Int, shrinkage: Int) -> Losses {
@@ -14,8 +14,8 @@ fn scarf(width: Positive) -> Cloth {
   Cloth {
     width,
     length: ratio(57),
-    sett: ratio(20),
-    picks_per_unit: ratio(16),
+    sett: per_unit("20"),
+    picks_per_unit: per_unit("16"),
     ends_per_repeat: nat(8),
     waste: ratio(25),
     warp: percents(20, 5),
@@ -89,8 +89,8 @@ test "the plan matches adding one repeat, and one pick, at a time" (
   plan = plan_for(Cloth {
     width: ratio(width_eighths, 8),
     length: ratio(length_eighths, 8),
-    sett: ratio(sett),
-    picks_per_unit: ratio(picks_per_unit),
+    sett: per_unit("{sett}"),
+    picks_per_unit: per_unit("{picks_per_unit}"),
     ends_per_repeat: nat(repeat),
     waste: ratio(waste),
     warp: percents(warp.0, warp.1),

@@ -1,6 +1,9 @@
 // What happens to a weaver who goes by the printed report. These claims look only at the cloth that
 // was asked for and at the report's text, and at none of the plan's own figures.
-import ./plan { Cloth, Plan, Warp, length_from_end, length_from_picks, plan_for, washed_width }
+import ./numerals { number_value }
+import ./plan {
+  Cloth, Plan, Warp, after, length_from_end, length_from_picks, plan_for, washed_width,
+}
 import ./ratio { Ratio, exact, whole }
 import ./reading { beside, count_in, density_in, length_in, yard_or_meter, yarn_in }
 import ./report { Unit, rows }
@@ -64,9 +67,14 @@ pub proof fn every_end_can_be_cut(cloth: Cloth, unit: Unit) {
 pub proof fn cloth_is_long_enough(cloth: Cloth, unit: Unit) {
   spec cell = beside(rows(cloth, plan_for(cloth), unit), 7, "Weft picks")
   claim count_in(cell) is some(picks)
-    and density_in(cell, unit) is some(per_unit)
+    and density_in(cell, unit) is some(density)
+    and number_value(density) is some(per_unit)
     and per_unit.top > 0
     and length_from_picks(cloth, picks, per_unit).is_at_least(exact(cloth.length))
+
+  if number_value(cloth.picks_per_unit.spelling) is some(per_unit) {
+    same_beat_will_do(cloth, plan_for(cloth).weft.picks.value(), per_unit)
+  }
 }
 
 // The printed picks give the full length, and the printed weft yarn takes each of them across all
@@ -75,11 +83,11 @@ pub proof fn weft_lasts(cloth: Cloth, unit: Unit) {
   spec printed = rows(cloth, plan_for(cloth), unit)
   spec scale = yard_or_meter(unit)
   claim count_in(beside(printed, 7, "Weft picks")) is some(picks)
-    and length_from_picks(cloth, picks, exact(cloth.picks_per_unit))
+    and length_from_picks(cloth, picks, exact(cloth.picks_per_unit.value))
       .is_at_least(exact(cloth.length))
     and count_in(beside(printed, 0, "Warp ends")) is some(ends)
     and yarn_in(beside(printed, 2, "Weft yarn"), unit) is some(yarn)
-    and yarn.times(scale).is_at_least(whole(ends).over(exact(cloth.sett)).times(whole(picks)))
+    and yarn.times(scale).is_at_least(whole(ends).over(exact(cloth.sett.value)).times(whole(picks)))
 
   if yarn_in(beside(printed, 2, "Weft yarn"), unit) is some(yarn) {
     weft_will_do(cloth, plan_for(cloth), yarn, scale)

@@ -1,6 +1,6 @@
 // How the weaver reads the report, for its claims. The units are spelled out again here, so that a
 // slip in Unit's table can't pass.
-import ./numerals { decimal_value, number_value, whole_value }
+import ./numerals { decimal_value, whole_value }
 import ./ratio { Ratio, whole }
 import ./report { Unit }
 
@@ -12,12 +12,12 @@ pub spec fn beside(rows: [List<Text>], at: Int, label: [u8]) -> [u8] {
 // The 288 of "288 (36 repeats of 8)".
 pub spec fn count_in(cell: [u8]) -> Int? { whole_value(cell.cut(' ').0) }
 
-// The picks per inch or cm in a cell, such as the 12 1/8 of "5858 (12 1/8 per in)".
-pub spec fn density_in(cell: [u8], unit: Unit) -> Ratio? {
+// The "12 1/8" of "5858 (12 1/8 per in)".
+pub spec fn density_in(cell: [u8], unit: Unit) -> [u8]? {
   remark = try (try cell.cut(' ').1).strip_prefix("(")
   match unit {
-    :inches => number_value(try remark.strip_suffix(" per in)"))
-    :cm => number_value(try remark.strip_suffix(" per cm)"))
+    :inches => remark.strip_suffix(" per in)")
+    :cm => remark.strip_suffix(" per cm)")
   }
 }
 

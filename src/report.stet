@@ -1,11 +1,12 @@
 // Words a plan for the weaver.
 import big { Nat }
 import unicode
+import ./density { Density }
 import ./fraction { Fraction }
 import ./numerals { decimal_value }
 import ./plan { Cloth, Plan }
 import ./ratio { Ratio, exact }
-import ./reading { beside, count_in, is_rounded_up, length_in, yard_or_meter, yarn_in }
+import ./reading { beside, count_in, density_in, is_rounded_up, length_in, yard_or_meter, yarn_in }
 
 type Scale = u64 where it > 0
 
@@ -37,6 +38,10 @@ pub fn rows(cloth: Cloth, plan: Plan, unit: Unit) -> List<List<Text>> {
   claim shows_length(beside(result, 6, "Length of an end"), plan.warp.end_length, unit)
   claim count_in(beside(result, 7, "Weft picks")) == plan.weft.picks.value()
 
+  // The picks per unit are just as the weaver wrote them.
+  claim density_in(beside(result, 7, "Weft picks"), unit)
+    == some(cloth.picks_per_unit.spelling.bytes)
+
   threading = plan.threading
   repeats = if threading.repeats == Nat.from_u64(1) { "repeat" } else { "repeats" }
   [
@@ -50,7 +55,7 @@ pub fn rows(cloth: Cloth, plan: Plan, unit: Unit) -> List<List<Text>> {
     [],
     ["Width on loom", unit.length(threading.loom_width)],
     ["Length of an end", unit.length(plan.warp.end_length)],
-    ["Weft picks", counted(plan.weft.picks, "{figure(cloth.picks_per_unit)} per {unit.symbol}")],
+    ["Weft picks", unit.picks(plan.weft.picks, cloth.picks_per_unit)],
   ]
 }
 
@@ -58,6 +63,13 @@ fn counted(count: Nat, remark: Str) -> Text {
   claim count_in(result) == count.value()
 
   "{count.decimal()} ({remark})"
+}
+
+fn Unit.picks(self, count: Nat, per_unit: Density) -> Text {
+  claim count_in(result) == count.value()
+  claim density_in(result, self) == some(per_unit.spelling.bytes)
+
+  counted(count, "{per_unit.spelling} per {@symbol}")
 }
 
 spec fn shows_length(cell: [u8], length: Fraction, unit: Unit) -> Bool {

@@ -27,24 +27,38 @@ proof fn some_ends_are_needed(cloth: Cloth, ends: Int) {
   claim ends > 0
 }
 
+proof fn longer_weave_will_do(cloth: Cloth, longer: Ratio, length: Ratio) {
+  require longer.is_at_least(length), after(cloth.warp, length).is_at_least(exact(cloth.length))
+  claim after(cloth.warp, longer).is_at_least(exact(cloth.length))
+
+  woven = whole(1).minus(exact(cloth.warp.take_up.share))
+  washed = whole(1).minus(exact(cloth.warp.shrinkage.share))
+
+  // It's still the longer one after take-up, and then after shrinkage.
+  times_keeps_order(longer, length, woven)
+  times_keeps_order(longer.times(woven), length.times(woven), washed)
+  order_carries(after(cloth.warp, longer), after(cloth.warp, length), exact(cloth.length))
+}
+
 proof fn longer_end_will_do(cloth: Cloth, longer: Ratio, end_length: Ratio) {
   require longer.is_at_least(end_length)
   require length_from_end(cloth, end_length).is_at_least(exact(cloth.length))
   claim length_from_end(cloth, longer).is_at_least(exact(cloth.length))
 
   waste = exact(cloth.waste)
-  woven = whole(1).minus(exact(cloth.warp.take_up.share))
-  washed = whole(1).minus(exact(cloth.warp.shrinkage.share))
-
-  // It's still the longer one after the waste, after take-up, and then after shrinkage.
   minus_keeps_order(longer, end_length, waste)
-  times_keeps_order(longer.minus(waste), end_length.minus(waste), woven)
-  times_keeps_order(longer.minus(waste).times(woven), end_length.minus(waste).times(woven), washed)
-  order_carries(
-    length_from_end(cloth, longer),
-    length_from_end(cloth, end_length),
-    exact(cloth.length),
-  )
+  longer_weave_will_do(cloth, longer.minus(waste), end_length.minus(waste))
+}
+
+proof fn same_beat_will_do(cloth: Cloth, picks: Int, per_unit: Ratio) {
+  spec planned = exact(cloth.picks_per_unit.value)
+
+  require per_unit.top > 0, planned.equals(per_unit)
+  require length_from_picks(cloth, picks, planned).is_at_least(exact(cloth.length))
+
+  claim length_from_picks(cloth, picks, per_unit).is_at_least(exact(cloth.length))
+
+  longer_weave_will_do(cloth, whole(picks).over(per_unit), whole(picks).over(planned))
 }
 
 proof fn warp_will_do(cloth: Cloth, ends: Int, warp: Warp, yarn: Ratio, scale: Ratio) {
@@ -81,7 +95,7 @@ proof fn weft_will_do(cloth: Cloth, plan: Plan, yarn: Ratio, scale: Ratio) {
   spec picks = whole(plan.weft.picks.value())
   spec loom_width = exact(plan.threading.loom_width)
   spec total = exact(plan.weft.total)
-  spec sett = exact(cloth.sett)
+  spec sett = exact(cloth.sett.value)
 
   require scale.top > 0, yarn.is_at_least(total.over(scale))
   require total.equals(loom_width.times(picks)), loom_width.times(sett).equals(ends)
