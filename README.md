@@ -10,7 +10,7 @@ Build it with `stet build`, which writes tmp/main.
         --warp-take-up 10% --warp-shrinkage 8% --weft-take-up 5% --weft-shrinkage 12%
     Warp ends         288 (36 repeats of 8)
     Warp yarn         771.76 yd
-    Weft yarn         580 yd
+    Weft yarn         580 yd (assumes a balanced weave; see --picks)
     Finished width    20.07 in
 
     Width on loom     24 in
@@ -18,7 +18,8 @@ Build it with `stet build`, which writes tmp/main.
     Weft picks        870 (12 per in)
 
 All of those options are required, and `--help` describes them. There are two more:
-- `--picks 16` sets the weft rows per inch or cm on the loom. Without it, they equal the sett.
+- `--picks 16` sets the weft rows per inch or cm on the loom. Without it, they equal the sett,
+  and the weft total says that it assumes a balanced weave. A weft-faced rug takes far more.
 - `--unit cm` takes centimeters, with the sett per cm, and gives yarn in meters. Without it, the
   program takes inches and gives yarn in yards.
 

@@ -40,11 +40,14 @@ Options is cli.Cli {
 }
 
 fn Options.cloth(self) -> Cloth {
+  // The report has to know whether --picks was left out, and how each density was written.
+  claim result.given_picks == @picks and result.sett == @sett
+
   Cloth {
     width: @width,
     length: @length,
     sett: @sett,
-    picks_per_unit: @picks else @sett,
+    given_picks: @picks,
     ends_per_repeat: Nat.from_u64(u64(@repeat)),
     waste: @waste,
     warp: Losses { take_up: @warp_take_up, shrinkage: @warp_shrinkage },

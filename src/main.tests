@@ -29,7 +29,7 @@ test "a balanced weave, in inches" with scenarios {
   stdout = """
     Warp ends         288 (36 repeats of 8)
     Warp yarn         771.76 yd
-    Weft yarn         580 yd
+    Weft yarn         580 yd (assumes a balanced weave; see --picks)
     Finished width    20.07 in
 
     Width on loom     24 in
@@ -55,6 +55,71 @@ test "a weft with its own density, in centimeters, with one repeat and no waste"
   with_tool(() => {
     expect run_scarf("--unit cm --picks '4 1/2' --repeat 300 --waste 0") == CommandResult { stdout }
   })
+}
+
+test "without --picks, a rug's weft total says that it's a guess" with scenarios {
+  stdout = """
+    Warp ends         96 (12 repeats of 8)
+    Warp yarn         257.26 yd
+    Weft yarn         193.34 yd (assumes a balanced weave; see --picks)
+    Finished width    20.07 in
+
+    Width on loom     24 in
+    Length of an end  96.47 in
+    Weft picks        290 (4 per in)
+
+    """
+  with_tool(() => { expect run_scarf("--sett 4") == CommandResult { stdout } })
+}
+
+test "with --picks, the rug's weft total has no remark" with scenarios {
+  stdout = """
+    Warp ends         96 (12 repeats of 8)
+    Warp yarn         257.26 yd
+    Weft yarn         1449.34 yd
+    Finished width    20.07 in
+
+    Width on loom     24 in
+    Length of an end  96.47 in
+    Weft picks        2174 (30 per in)
+
+    """
+  with_tool(() => {
+    expect run_scarf("--sett 4 --picks 30") == CommandResult { stdout }
+  })
+}
+
+test "a guess in meters says so too" with scenarios {
+  stdout = """
+    Warp ends         280 (70 repeats of 4)
+    Warp yarn         776.72 m
+    Weft yarn         609 m (assumes a balanced weave; see --picks)
+    Finished width    50.16 cm
+
+    Width on loom     60 cm
+    Length of an end  277.4 cm
+    Weft picks        1015 (14/3 per cm)
+
+    """
+  with_tool(() => {
+    expect run_scarf("--width 50 --length 180 --sett 14/3 --repeat 4 --waste 60 --unit cm")
+      == CommandResult { stdout }
+  })
+}
+
+test "picks that were given get no remark, even if they equal the sett" with scenarios {
+  stdout = """
+    Warp ends         288 (36 repeats of 8)
+    Warp yarn         771.76 yd
+    Weft yarn         580 yd
+    Finished width    20.07 in
+
+    Width on loom     24 in
+    Length of an end  96.47 in
+    Weft picks        870 (12 per in)
+
+    """
+  with_tool(() => { expect run_scarf("--picks 12") == CommandResult { stdout } })
 }
 
 test "any cloth, however it's written, gets the model's report" (request: Request) with scenarios {

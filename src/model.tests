@@ -134,11 +134,13 @@ pub fn Request.report(self) -> Text {
 
   density = @picks else @sett
   picks = steps_to_reach(@length.value(), density.value().inverse().times(length_left))
+  weft = loom_width.times(Exact { top: picks }).times(to_yarn_unit)
+  remark = if @picks is none { " (assumes a balanced weave; see --picks)" } else { "" }
 
   """
     Warp ends         {ends} ({repeats} repeat{if repeats == 1 { "" } else { "s" }} of {@repeat})
     Warp yarn         {figure(end_length.times(Exact { top: ends }).times(to_yarn_unit))} {yarn_unit}
-    Weft yarn         {figure(loom_width.times(Exact { top: picks }).times(to_yarn_unit))} {yarn_unit}
+    Weft yarn         {figure(weft)} {yarn_unit}{remark}
     Finished width    {figure(loom_width.times(width_left))} {unit}
 
     Width on loom     {figure(loom_width)} {unit}

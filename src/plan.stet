@@ -14,12 +14,15 @@ pub data Cloth {
   width: Positive,
   length: Positive,
   sett: Density,
-  picks_per_unit: Density,
+  given_picks: Density?,
   ends_per_repeat: Count,
   waste: Fraction,
   warp: Losses,
   weft: Losses,
 }
+
+// If the weaver doesn't give the picks, the weave is taken to be balanced.
+pub fn Cloth.picks_per_unit(self) -> Density { @given_picks else @sett }
 
 pub data Plan { threading: Threading, warp: Warp, weft: Weft }
 pub data Threading { repeats: Nat, ends: Nat, loom_width: Fraction, finished_width: Fraction }
@@ -119,7 +122,7 @@ fn warp_for(cloth: Cloth, ends: Nat) -> Warp {
 }
 
 fn weft_for(cloth: Cloth, loom_width: Fraction) -> Weft {
-  spec per_unit = exact(cloth.picks_per_unit.value)
+  spec per_unit = exact(cloth.picks_per_unit().value)
   spec wanted = exact(cloth.length)
 
   // The picks are the fewest that reach the length, and each crosses the whole warp.
@@ -127,7 +130,7 @@ fn weft_for(cloth: Cloth, loom_width: Fraction) -> Weft {
   claim not length_from_picks(cloth, result.picks.value() - 1, per_unit).is_at_least(wanted)
   claim exact(result.total).equals(exact(loom_width).times(whole(result.picks.value())))
 
-  picks_needed = cloth.length_to_weave().times(cloth.picks_per_unit.value)
+  picks_needed = cloth.length_to_weave().times(cloth.picks_per_unit().value)
   picks = picks_needed.ceiling()
   proof picks_reach(cloth, exact(picks_needed), picks.value())
   proof picks_reach(cloth, exact(picks_needed), picks.value() - 1)

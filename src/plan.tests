@@ -15,7 +15,7 @@ fn scarf(width: Positive) -> Cloth {
     width,
     length: ratio(57),
     sett: per_unit("20"),
-    picks_per_unit: per_unit("16"),
+    given_picks: per_unit("16"),
     ends_per_repeat: nat(8),
     waste: ratio(25),
     warp: percents(20, 5),
@@ -90,7 +90,7 @@ test "the plan matches adding one repeat, and one pick, at a time" (
     width: ratio(width_eighths, 8),
     length: ratio(length_eighths, 8),
     sett: per_unit("{sett}"),
-    picks_per_unit: per_unit("{picks_per_unit}"),
+    given_picks: per_unit("{picks_per_unit}"),
     ends_per_repeat: nat(repeat),
     waste: ratio(waste),
     warp: percents(warp.0, warp.1),

@@ -1,11 +1,15 @@
 // What happens to a weaver who goes by the printed report. These claims look only at the cloth that
 // was asked for and at the report's text, and at none of the plan's own figures.
+import ./density { Density }
 import ./numerals { number_value }
 import ./plan {
   Cloth, Plan, Warp, after, length_from_end, length_from_picks, plan_for, washed_width,
 }
 import ./ratio { Ratio, exact, whole }
-import ./reading { beside, count_in, density_in, length_in, yard_or_meter, yarn_in }
+import ./reading {
+  beside, count_in, density_in, length_in, says_balanced, without_balanced_remark, yard_or_meter,
+  yarn_in,
+}
 import ./report { Unit, rows }
 
 part proofs/promises
@@ -72,7 +76,8 @@ pub proof fn cloth_is_long_enough(cloth: Cloth, unit: Unit) {
     and per_unit.top > 0
     and length_from_picks(cloth, picks, per_unit).is_at_least(exact(cloth.length))
 
-  if number_value(cloth.picks_per_unit.spelling) is some(per_unit) {
+  spelling_has_its_value(cloth.picks_per_unit())
+  if number_value(cloth.picks_per_unit().spelling) is some(per_unit) {
     same_beat_will_do(cloth, plan_for(cloth).weft.picks.value(), per_unit)
   }
 }
@@ -82,14 +87,19 @@ pub proof fn cloth_is_long_enough(cloth: Cloth, unit: Unit) {
 pub proof fn weft_lasts(cloth: Cloth, unit: Unit) {
   spec printed = rows(cloth, plan_for(cloth), unit)
   spec scale = yard_or_meter(unit)
+  spec total = without_balanced_remark(beside(printed, 2, "Weft yarn"))
   claim count_in(beside(printed, 7, "Weft picks")) is some(picks)
-    and length_from_picks(cloth, picks, exact(cloth.picks_per_unit.value))
+    and length_from_picks(cloth, picks, exact(cloth.picks_per_unit().value))
       .is_at_least(exact(cloth.length))
     and count_in(beside(printed, 0, "Warp ends")) is some(ends)
-    and yarn_in(beside(printed, 2, "Weft yarn"), unit) is some(yarn)
+    and yarn_in(total, unit) is some(yarn)
     and yarn.times(scale).is_at_least(whole(ends).over(exact(cloth.sett.value)).times(whole(picks)))
 
-  if yarn_in(beside(printed, 2, "Weft yarn"), unit) is some(yarn) {
-    weft_will_do(cloth, plan_for(cloth), yarn, scale)
-  }
+  if yarn_in(total, unit) is some(yarn) { weft_will_do(cloth, plan_for(cloth), yarn, scale) }
+}
+
+// The weft total says that it assumes a balanced weave when, and only when, no picks were given.
+pub proof fn guessed_weft_says_so(cloth: Cloth, unit: Unit) {
+  spec printed = rows(cloth, plan_for(cloth), unit)
+  claim says_balanced(beside(printed, 2, "Weft yarn")) == (cloth.given_picks is none)
 }

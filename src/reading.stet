@@ -37,6 +37,14 @@ pub spec fn yarn_in(cell: [u8], unit: Unit) -> Ratio? {
   }
 }
 
+const balanced_remark = " (assumes a balanced weave; see --picks)"
+
+pub spec fn says_balanced(cell: [u8]) -> Bool { cell.ends_with(balanced_remark) }
+
+pub spec fn without_balanced_remark(cell: [u8]) -> [u8] {
+  cell.strip_suffix(balanced_remark) else cell
+}
+
 // A yard in inches, or a meter in centimeters.
 pub spec fn yard_or_meter(unit: Unit) -> Ratio {
   match unit {

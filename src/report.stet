@@ -6,7 +6,10 @@ import ./fraction { Fraction }
 import ./numerals { decimal_value }
 import ./plan { Cloth, Plan }
 import ./ratio { Ratio, exact }
-import ./reading { beside, count_in, density_in, is_rounded_up, length_in, yard_or_meter, yarn_in }
+import ./reading {
+  beside, count_in, density_in, is_rounded_up, length_in, says_balanced, without_balanced_remark,
+  yard_or_meter, yarn_in,
+}
 
 type Scale = u64 where it > 0
 
@@ -28,19 +31,21 @@ pub fn report(cloth: Cloth, plan: Plan, unit: Unit) -> Text {
 }
 
 pub fn rows(cloth: Cloth, plan: Plan, unit: Unit) -> List<List<Text>> {
+  spec weft_cell = beside(result, 2, "Weft yarn")
+
   // Each label has its own figure beside it, in the unit that it names.
   claim result.size == 8
   claim count_in(beside(result, 0, "Warp ends")) == plan.threading.ends.value()
   claim shows_yarn(beside(result, 1, "Warp yarn"), plan.warp.total, unit)
-  claim shows_yarn(beside(result, 2, "Weft yarn"), plan.weft.total, unit)
+  claim shows_yarn(without_balanced_remark(weft_cell), plan.weft.total, unit)
   claim shows_length(beside(result, 3, "Finished width"), plan.threading.finished_width, unit)
   claim shows_length(beside(result, 5, "Width on loom"), plan.threading.loom_width, unit)
   claim shows_length(beside(result, 6, "Length of an end"), plan.warp.end_length, unit)
   claim count_in(beside(result, 7, "Weft picks")) == plan.weft.picks.value()
 
-  // The picks per unit are just as the weaver wrote them.
+  // The picks per unit, or else the sett, are just as the weaver wrote them.
   claim density_in(beside(result, 7, "Weft picks"), unit)
-    == some(cloth.picks_per_unit.spelling.bytes)
+    == some((cloth.given_picks else cloth.sett).spelling.bytes)
 
   threading = plan.threading
   repeats = if threading.repeats == Nat.from_u64(1) { "repeat" } else { "repeats" }
@@ -50,12 +55,12 @@ pub fn rows(cloth: Cloth, plan: Plan, unit: Unit) -> List<List<Text>> {
       counted(threading.ends, "{threading.repeats} {repeats} of {cloth.ends_per_repeat}"),
     ],
     ["Warp yarn", unit.yarn(plan.warp.total)],
-    ["Weft yarn", unit.yarn(plan.weft.total)],
+    ["Weft yarn", unit.weft_yarn(plan.weft.total, is_guess: cloth.given_picks is none)],
     ["Finished width", unit.length(threading.finished_width)],
     [],
     ["Width on loom", unit.length(threading.loom_width)],
     ["Length of an end", unit.length(plan.warp.end_length)],
-    ["Weft picks", unit.picks(plan.weft.picks, cloth.picks_per_unit)],
+    ["Weft picks", unit.picks(plan.weft.picks, cloth.picks_per_unit())],
   ]
 }
 
@@ -90,6 +95,14 @@ fn Unit.yarn(self, length: Fraction) -> Text {
   claim shows_yarn(result, length, self)
 
   "{figure(length.over(Fraction.whole(Nat.from_u64(@per_yarn_unit))))} {@yarn_symbol}"
+}
+
+fn Unit.weft_yarn(self, length: Fraction, is_guess: Bool) -> Text {
+  claim shows_yarn(without_balanced_remark(result), length, self)
+  claim says_balanced(result) == is_guess
+
+  yarn = @yarn(length)
+  if is_guess { "{yarn} (assumes a balanced weave; see --picks)" } else { yarn }
 }
 
 // Rounds up, so that a yarn total is never short and a width never looks narrower than was asked.

@@ -26,7 +26,7 @@ spec fn left_by(losses: Losses) -> Ratio {
 
 // Running forward from a number of picks agrees with running backward from the length.
 proof fn picks_reach(cloth: Cloth, needed: Ratio, picks: Int) {
-  spec per_unit = exact(cloth.picks_per_unit.value)
+  spec per_unit = exact(cloth.picks_per_unit().value)
 
   require needed == exact(cloth.length).over(left_by(cloth.warp)).times(per_unit)
 

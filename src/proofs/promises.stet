@@ -50,8 +50,14 @@ proof fn longer_end_will_do(cloth: Cloth, longer: Ratio, end_length: Ratio) {
   longer_weave_will_do(cloth, longer.minus(waste), end_length.minus(waste))
 }
 
+proof fn spelling_has_its_value(density: Density) {
+  claim number_value(density.spelling) is some(meant)
+    and meant.top > 0
+    and exact(density.value).equals(meant)
+}
+
 proof fn same_beat_will_do(cloth: Cloth, picks: Int, per_unit: Ratio) {
-  spec planned = exact(cloth.picks_per_unit.value)
+  spec planned = exact(cloth.picks_per_unit().value)
 
   require per_unit.top > 0, planned.equals(per_unit)
   require length_from_picks(cloth, picks, planned).is_at_least(exact(cloth.length))
