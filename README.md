@@ -21,7 +21,7 @@ All of those options are required, and `--help` describes them. There are two mo
 - `--picks 16` sets the weft rows per inch or cm on the loom. Without it, they equal the sett,
   and the weft total says that it assumes a balanced weave. A weft-faced rug takes far more.
 - `--unit cm` takes centimeters, with the sett per cm, and gives yarn in meters. Without it, the
-  program takes inches and gives yarn in yards.
+  program takes inches and gives yarn in yards, as it does with `--unit inches` or `--unit in`.
 
 Write a number as `12`, `12.5`, `25/2` or `'12 1/2'`, and a loss as `10%`, `0.1` or `1/10`. Each
 length is rounded up to a hundredth as it's printed, and the warp total allows for cutting every end

@@ -10,20 +10,26 @@ import ./report { Unit, report }
 // Works out the warp ends and the yarn for a cloth, from its size after washing.
 // Write a number as 12, 12.5, 25/2 or '12 1/2', and a loss as 10%, 0.1 or 1/10.
 data Options {
-  width: Positive,       // the width wanted after washing
-  length: Positive,      // the length wanted after washing
-  sett: Density,         // ends per inch or cm on the loom
-  repeat: Repeat,        // ends in one pattern repeat
-  waste: Fraction,       // the length of each end that's wasted in tying on
-  warp_take_up: Loss,    // length lost in weaving
-  warp_shrinkage: Loss,  // length then lost in washing
-  weft_take_up: Loss,    // width lost in weaving
-  weft_shrinkage: Loss,  // width then lost in washing
-  picks: Density?,       // weft rows per inch or cm on the loom (default: the sett)
-  unit: Unit = :inches,  // the unit of every length, and of the sett
+  width: Positive,           // the width wanted after washing
+  length: Positive,          // the length wanted after washing
+  sett: Density,             // ends per inch or cm on the loom
+  repeat: Repeat,            // ends in one pattern repeat
+  waste: Fraction,           // the length of each end that's wasted in tying on
+  warp_take_up: Loss,        // length lost in weaving
+  warp_shrinkage: Loss,      // length then lost in washing
+  weft_take_up: Loss,        // width lost in weaving
+  weft_shrinkage: Loss,      // width then lost in washing
+  picks: Density?,           // weft rows per inch or cm on the loom (default: the sett)
+  unit: UnitName = :inches,  // the unit of every length, and of the sett
 }
 
 type Repeat = Int where it >= 1, "has to be at least 1"
+
+table UnitName | meaning: Unit {
+  inches       | :inches
+  in           | :inches
+  cm           | :cm
+}
 
 Options is cli.Cli {
   width as "--width LENGTH",
@@ -64,7 +70,7 @@ fn main() -> u8 {
   claim if result == 0 {
     any cli.read<Options>(_, _, _, _, _) returned options {
       cloth = options.cloth()
-      io.printed() == report(cloth, plan_for(cloth), options.unit).bytes
+      io.printed() == report(cloth, plan_for(cloth), options.unit.meaning).bytes
     }
   }
 
@@ -79,7 +85,7 @@ fn main() -> u8 {
   // For --help, `read` prints the help and ends the program, so the claims on `result` don't apply.
   options = cli.read<Options>("sett") catch e { return cli.report(e) }
   cloth = options.cloth()
-  io.write_stdout(report(cloth, plan_for(cloth), options.unit)) catch e {
+  io.write_stdout(report(cloth, plan_for(cloth), options.unit.meaning)) catch e {
     return io.report(1, "sett: the output is incomplete: {e}")
   }
 

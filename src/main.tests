@@ -232,9 +232,18 @@ test "a repeat is a whole number of ends" with scenarios {
   })
 }
 
-test "an unknown unit isn't taken for inches" with scenarios {
+test "--unit in means just what --unit inches does" with scenarios {
+  picks = each("", "--picks 12")
+  name = each("in", "inches")
   with_tool(() => {
-    expect run_scarf("--unit mm") == refusal("--unit has to be one of inches, cm")
+    expect run_scarf("{picks} --unit {name}") == run_scarf(picks)
+  })
+}
+
+test "an unknown unit isn't taken for inches" with scenarios {
+  name = each("mm", "yd", "i", "inch", "IN", "in.")
+  with_tool(() => {
+    expect run_scarf("--unit {name}") == refusal("--unit has to be one of inches, in, cm")
   })
 }
 

@@ -22,7 +22,7 @@ pub type Share =
   | decimal(Thousandths)
   | odds(Units, Parts)
 
-pub type System = unstated | inches | cm
+pub type System = unstated | inches | in | cm
 
 pub data Request {
   width: Number,

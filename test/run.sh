@@ -37,6 +37,7 @@ expect_text err 'the output is incomplete'
 
 expect_exit 0 "$PROGRAM" --help
 expect_text out usage
+expect_text out '(one of inches, in, cm)'
 
 # The program sets no limit on digits, so try arguments of nearly the longest that Linux passes.
 zeros=$(printf '%0100000d' 0)
