@@ -55,3 +55,5 @@ expect_exit 0 scarf --width "8.$nines" --length "0.74$nines" --sett "1.$nines" -
 expect_text out 'Warp ends         72 (9 repeats of 8)'
 expect_text out 'Warp yarn         8 yd'
 expect_text out 'Weft yarn         12.01 yd'
+[ "$(tail -n 1 out)" = "Weft picks        12 (3.$nines per in)" ] ||
+  { echo "the picks per unit aren't shown in full"; exit 1; }
