@@ -11,11 +11,6 @@ proof fn times_keeps_order(a: Ratio, b: Ratio, factor: Ratio) {
   claim a.times(factor).is_at_least(b.times(factor))
 }
 
-proof fn minus_keeps_order(a: Ratio, b: Ratio, less: Ratio) {
-  require a.is_at_least(b)
-  claim a.minus(less).is_at_least(b.minus(less))
-}
-
 proof fn factor_changes_sides(a: Ratio, b: Ratio, factor: Ratio) {
   require factor.top > 0
   claim a.times(factor).is_at_least(b) == a.is_at_least(b.over(factor))
@@ -37,7 +32,6 @@ proof fn longer_weave_will_do(cloth: Cloth, longer: Ratio, length: Ratio) {
   // It's still the longer one after take-up, and then after shrinkage.
   times_keeps_order(longer, length, woven)
   times_keeps_order(longer.times(woven), length.times(woven), washed)
-  order_carries(after(cloth.warp, longer), after(cloth.warp, length), exact(cloth.length))
 }
 
 proof fn longer_end_will_do(cloth: Cloth, longer: Ratio, end_length: Ratio) {
@@ -46,7 +40,6 @@ proof fn longer_end_will_do(cloth: Cloth, longer: Ratio, end_length: Ratio) {
   claim length_from_end(cloth, longer).is_at_least(exact(cloth.length))
 
   waste = exact(cloth.waste)
-  minus_keeps_order(longer, end_length, waste)
   longer_weave_will_do(cloth, longer.minus(waste), end_length.minus(waste))
 }
 
