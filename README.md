@@ -35,8 +35,10 @@ can't be written.
   it wouldn't be.
 - The warp yarn is enough to cut every end to the printed length. Such an end gives at least the
   length that you asked for, after the waste and both losses.
-- The picks reach that length, and the weft yarn takes each of them across all of the ends, at the
-  sett and the picks per unit that you gave.
+- The printed picks reach that length, if you beat them to the printed picks per unit.
+- The weft total says that it assumes a balanced weave when, and only when, you gave no picks.
+- With that remark or without it, the weft yarn takes every pick across all of the ends, at the sett
+  that you gave.
 
 **The plan is exact** (src/plan.stet):
 - The widths, on the loom and finished, are exactly those of that many ends.
@@ -48,7 +50,8 @@ can't be written.
 
 **The report says what the plan does** (src/report.stet). Beside their own labels, the ends and the
 picks are the plan's, and the two totals, the two widths and the length of an end are rounded up by
-less than a hundredth of the unit that's shown. That includes converting to yards or meters.
+less than a hundredth of the unit that's shown. That includes converting to yards or meters. The picks
+per unit are the text that was read for them, or else for the sett, character for character.
 
 **A number is read at its written value** (src/numerals.stet gives the forms). Every size, density
 or waste in one of those forms is read exactly, and any other text is refused. The same holds for a
@@ -65,10 +68,11 @@ with 0 has printed that report and nothing else, and refused options get no repo
 - They take the weaving to be as NOTES.md describes, with no yarn for selvedges or hems.
 
 ## What's only tested
-- That each option reaches the right part of the cloth, that `--picks` defaults to the sett and
-  `--unit` to inches, and how `--repeat` and `--unit` are read.
-- Lining the rows up as a table, and the remarks in brackets after the ends and the picks.
-- The messages, and the exit codes for a refusal and for a report that can't be written.
+- That each option reaches the right part of the cloth, that `--unit` defaults to inches, and how
+  `--repeat` and `--unit` are read.
+- Lining the rows up as a table, and the remark in brackets after the ends.
+- That the last one counts, if an option is given twice.
+- The help, the messages, and the exit codes for a refusal and for a report that can't be written.
 
 One test covers the first two together: it draws cloths, written in every form, and compares the
 command's whole output with that of a plain model (src/model.tests).
