@@ -28,5 +28,5 @@ None.
   a little under the picks times the width that's printed, which is rounded up.
 - The finished width is printed rounded up, so it never looks narrower than was asked for. Asking
   for that printed width can take another repeat.
- % sign is a plain fraction: `0.5` is 50%, and `10` is refused.
+- A loss with no % sign is a plain fraction: `0.5` is 50%, and `10` is refused.
 - If an option is given twice, the last one counts.
