@@ -15,6 +15,10 @@ None.
 7. If I weave the printed number of picks at the printed picks per unit, my cloth is never shorter
    than I asked for.
 8. The weft total says that it assumes a balanced weave when, and only when, I didn't give the picks.
+9. Whether I go by the printed lengths or the printed picks, no piece, hem or fringe washes shorter
+   than I asked for.
+10. Either way, all of them, the sample and the waste fit on an end of the printed length.
+11. The printed weft yarn takes every pick of every piece, hem and sample across all of the ends.
 
 ## Other rules
 - Shrinkage is a share of what's left after take-up, so two losses of 10% leave 81%.
@@ -23,7 +27,14 @@ None.
 - The warp total comes from the printed length of an end, since that's what the weaver cuts.
 - Picks are counted over the warp that gets woven, before take-up and shrinkage.
 - A pick is as long as the warp is wide on the loom. A part of a pick counts as a whole one.
-- Nothing is added for selvedges, hems, fringe or samples.
+- The sample, each hem and each piece separately get the fewest whole picks that reach their length.
+  Such a part's printed length is the warp that those picks fill, rounded up to a hundredth.
+- A fringe's printed length is the fewest hundredths that give it after washing.
+- An end is the waste and the printed length of every part, as often as it occurs, rounded up to a
+  hundredth. That holds for one plain piece too. The weft picks are the total over all parts.
+- Every group of `--length` has its own row, even if two are alike. A sample, fringe or hem of 0 has
+  no row.
+- Nothing is added for selvedges.
 - The weft total comes from the exact width on the loom, which is what a pick crosses. So it can be
   a little under the picks times the width that's printed, which is rounded up.
 - The finished width is printed rounded up, so it never looks narrower than was asked for. Asking
