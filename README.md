@@ -9,13 +9,15 @@ Build it with `stet build`, which writes tmp/main.
     $ tmp/main --width 20 --length 60 --sett 12 --repeat 8 --waste 24 \
         --warp-take-up 10% --warp-shrinkage 8% --weft-take-up 5% --weft-shrinkage 12%
     Warp ends         288 (36 repeats of 8)
-    Warp yarn         771.76 yd
+    Warp yarn         772 yd
     Weft yarn         580 yd (assumes a balanced weave; see --picks)
     Finished width    20.07 in
 
     Width on loom     24 in
-    Length of an end  96.47 in
+    Length of an end  96.5 in
     Weft picks        870 (12 per in)
+
+    Piece 1           72.5 in (870 picks)
 
 All of those options are required, and `--help` describes them. There are two more:
 - `--picks 16` sets the weft rows per inch or cm on the loom. Without it, they equal the sett,

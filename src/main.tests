@@ -28,13 +28,15 @@ fn refusal(message: Str) -> CommandResult {
 test "a balanced weave, in inches" with scenarios {
   stdout = """
     Warp ends         288 (36 repeats of 8)
-    Warp yarn         771.76 yd
+    Warp yarn         772 yd
     Weft yarn         580 yd (assumes a balanced weave; see --picks)
     Finished width    20.07 in
 
     Width on loom     24 in
-    Length of an end  96.47 in
+    Length of an end  96.5 in
     Weft picks        870 (12 per in)
+
+    Piece 1           72.5 in (870 picks)
 
     """
   with_tool(() => { expect run_scarf() == CommandResult { stdout } })
@@ -43,13 +45,15 @@ test "a balanced weave, in inches" with scenarios {
 test "a weft with its own density, in centimeters, with one repeat and no waste" with scenarios {
   stdout = """
     Warp ends         300 (1 repeat of 300)
-    Warp yarn         217.41 m
+    Warp yarn         218.01 m
     Weft yarn         81.75 m
     Finished width    20.9 cm
 
     Width on loom     25 cm
-    Length of an end  72.47 cm
+    Length of an end  72.67 cm
     Weft picks        327 (4 1/2 per cm)
+
+    Piece 1           72.67 cm (327 picks)
 
     """
   with_tool(() => {
@@ -60,13 +64,15 @@ test "a weft with its own density, in centimeters, with one repeat and no waste"
 test "without --picks, a rug's weft total says that it's a guess" with scenarios {
   stdout = """
     Warp ends         96 (12 repeats of 8)
-    Warp yarn         257.26 yd
+    Warp yarn         257.34 yd
     Weft yarn         193.34 yd (assumes a balanced weave; see --picks)
     Finished width    20.07 in
 
     Width on loom     24 in
-    Length of an end  96.47 in
+    Length of an end  96.5 in
     Weft picks        290 (4 per in)
+
+    Piece 1           72.5 in (290 picks)
 
     """
   with_tool(() => { expect run_scarf("--sett 4") == CommandResult { stdout } })
@@ -83,6 +89,8 @@ test "with --picks, the rug's weft total has no remark" with scenarios {
     Length of an end  96.47 in
     Weft picks        2174 (30 per in)
 
+    Piece 1           72.47 in (2174 picks)
+
     """
   with_tool(() => {
     expect run_scarf("--sett 4 --picks 30") == CommandResult { stdout }
@@ -92,13 +100,15 @@ test "with --picks, the rug's weft total has no remark" with scenarios {
 test "a guess in meters says so too" with scenarios {
   stdout = """
     Warp ends         280 (70 repeats of 4)
-    Warp yarn         776.72 m
+    Warp yarn         777 m
     Weft yarn         609 m (assumes a balanced weave; see --picks)
     Finished width    50.16 cm
 
     Width on loom     60 cm
-    Length of an end  277.4 cm
+    Length of an end  277.5 cm
     Weft picks        1015 (14/3 per cm)
+
+    Piece 1           217.5 cm (1015 picks)
 
     """
   with_tool(() => {
@@ -110,13 +120,15 @@ test "a guess in meters says so too" with scenarios {
 test "picks that were given get no remark, even if they equal the sett" with scenarios {
   stdout = """
     Warp ends         288 (36 repeats of 8)
-    Warp yarn         771.76 yd
+    Warp yarn         772 yd
     Weft yarn         580 yd
     Finished width    20.07 in
 
     Width on loom     24 in
-    Length of an end  96.47 in
+    Length of an end  96.5 in
     Weft picks        870 (12 per in)
+
+    Piece 1           72.5 in (870 picks)
 
     """
   with_tool(() => { expect run_scarf("--picks 12") == CommandResult { stdout } })
@@ -141,8 +153,8 @@ test "the warp yarn covers every end at the printed length" with scenarios {
   with_tool(() => {
     printed = run_scarf("--width 50 --sett 48").stdout
     expect printed.contains("Warp ends         2872 (")
-    expect printed.contains("Length of an end  96.47 in")
-    expect printed.contains("Warp yarn         7696.17 yd")  // 2872 * 96.47 / 36 is 7696.162...
+    expect printed.contains("Length of an end  96.48 in")
+    expect printed.contains("Warp yarn         7696.96 yd")  // 2872 * 96.48 / 36
   })
 }
 
@@ -150,13 +162,15 @@ test "beating to the printed picks per inch gives the full length" with scenario
   // At 12.13 per inch, these picks would finish at 399.87 in.
   stdout = """
     Warp ends         288 (36 repeats of 8)
-    Warp yarn         4056.8 yd
+    Warp yarn         4057.12 yd
     Weft yarn         3905.34 yd
     Finished width    20.07 in
 
     Width on loom     24 in
-    Length of an end  507.1 in
+    Length of an end  507.14 in
     Weft picks        5858 (12 1/8 per in)
+
+    Piece 1           483.14 in (5858 picks)
 
     """
   with_tool(() => {
@@ -168,32 +182,44 @@ test "the picks per unit, or else the sett, are shown just as they were written"
   option = each("--picks", "--sett")
   written = each("12.5", "12.50", "012.500", "25/2", "50/4", "12 1/2", "11 3/2")
   with_tool(() => {
-    expect run_scarf("{option} '{written}'").stdout.ends_with("  906 ({written} per in)\n")
+    expect run_scarf("{option} '{written}'").stdout
+      .ends_with("  906 ({written} per in)\n\nPiece 1           72.48 in (906 picks)\n")
   })
 }
 
 test "a decimal density neither loses a place nor gains a digit" with scenarios {
   with_tool(() => {
-    expect run_scarf("--picks 12.125").stdout.ends_with("  879 (12.125 per in)\n")
-    expect run_scarf("--picks .5").stdout.ends_with("  37 (.5 per in)\n")
-    expect run_scarf("--picks 12.").stdout.ends_with("  870 (12. per in)\n")
+    expect run_scarf("--picks 12.125").stdout
+      .ends_with("  879 (12.125 per in)\n\nPiece 1           72.5 in (879 picks)\n")
+    expect run_scarf("--picks .5").stdout
+      .ends_with("  37 (.5 per in)\n\nPiece 1           74 in (37 picks)\n")
+    expect run_scarf("--picks 12.").stdout
+      .ends_with("  870 (12. per in)\n\nPiece 1           72.5 in (870 picks)\n")
   })
 }
 
 test "of a density that's given twice, the one that counts is shown" with scenarios {
   stdout = """
     Warp ends         288 (36 repeats of 8)
-    Warp yarn         771.76 yd
+    Warp yarn         771.84 yd
     Weft yarn         604 yd
     Finished width    20.07 in
 
     Width on loom     24 in
-    Length of an end  96.47 in
+    Length of an end  96.48 in
     Weft picks        906 (12.50 per in)
+
+    Piece 1           72.48 in (906 picks)
 
     """
   with_tool(() => {
     expect run_scarf("--picks 16 --picks 12.50 --unit inches") == CommandResult { stdout }
+  })
+}
+
+test "one pick isn't called picks" with scenarios {
+  with_tool(() => {
+    expect run_scarf("--length 1/20").stdout.ends_with("\nPiece 1           0.09 in (1 pick)\n")
   })
 }
 

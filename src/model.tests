@@ -44,6 +44,11 @@ fn Exact.times(self, other: Exact) -> Exact {
   Exact { top: @top * other.top, bottom: @bottom * other.bottom }
 }
 
+fn Exact.plus(self, other: Exact) -> Exact {
+  if @bottom == other.bottom { return Exact { top: @top + other.top, bottom: @bottom } }
+  Exact { top: @top * other.bottom + other.top * @bottom, bottom: @bottom * other.bottom }
+}
+
 fn Exact.inverse(self) -> Exact { Exact { top: @bottom, bottom: @top } }
 
 fn Exact.reaches(self, other: Exact) -> Bool { @top * other.bottom >= other.top * @bottom }
@@ -107,9 +112,26 @@ fn steps_to_reach(goal: Exact, step: Exact) -> i128 {
   enough
 }
 
+fn rounded_up(amount: Exact) -> Exact {
+  Exact { top: steps_to_reach(amount, Exact { top: 1, bottom: 100 }), bottom: 100 }
+}
+
 fn figure(amount: Exact) -> Text {
-  hundredths = steps_to_reach(amount, Exact { top: 1, bottom: 100 })
+  hundredths = rounded_up(amount).top
   "{hundredths / 100}.{Int(hundredths % 100).zero_pad(2)}".without_trailing_zeros()
+}
+
+// Something to weave or to leave bare, as it's measured on the loom.
+data Part { length: Exact, picks: i128 }
+
+// `left` is the share of its length on the loom that the part keeps.
+fn woven(wanted: Exact, left: Exact, density: Exact) -> Part {
+  picks = steps_to_reach(wanted, density.inverse().times(left))
+  Part { length: rounded_up(density.inverse().times(Exact { top: picks })), picks }
+}
+
+fn Part.shown(self, unit: Str) -> Text {
+  "{figure(@length)} {unit} ({@picks} pick{if @picks == 1 { "" } else { "s" }})"
 }
 
 pub fn Request.report(self) -> Text {
@@ -123,17 +145,11 @@ pub fn Request.report(self) -> Text {
   ends = repeats * @repeat
   loom_width = repeat_width.times(Exact { top: repeats })
 
-  woven = @length.value().times(length_left.inverse())
-  waste = @waste?.value() else Exact { top: 0 }
-  needed = Exact {
-    top: woven.top * waste.bottom + waste.top * woven.bottom,
-    bottom: woven.bottom * waste.bottom,
-  }
-
-  end_length = Exact { top: steps_to_reach(needed, Exact { top: 1, bottom: 100 }), bottom: 100 }
-
   density = @picks else @sett
-  picks = steps_to_reach(@length.value(), density.value().inverse().times(length_left))
+  piece = woven(@length.value(), length_left, density.value())
+  picks = piece.picks
+  waste = @waste?.value() else Exact { top: 0 }
+  end_length = rounded_up(piece.length.plus(waste))
   weft = loom_width.times(Exact { top: picks }).times(to_yarn_unit)
   remark = if @picks is none { " (assumes a balanced weave; see --picks)" } else { "" }
 
@@ -146,6 +162,8 @@ pub fn Request.report(self) -> Text {
     Width on loom     {figure(loom_width)} {unit}
     Length of an end  {figure(end_length)} {unit}
     Weft picks        {picks} ({density.written()} per {unit})
+
+    Piece 1           {piece.shown(unit)}
 
     """
 }

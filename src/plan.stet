@@ -24,10 +24,16 @@ pub data Cloth {
 // If the weaver doesn't give the picks, the weave is taken to be balanced.
 pub fn Cloth.picks_per_unit(self) -> Density { @given_picks else @sett }
 
-pub data Plan { threading: Threading, warp: Warp, weft: Weft }
+pub data Plan { threading: Threading, piece: Stretch, warp: Warp, weft: Weft }
 pub data Threading { repeats: Nat, ends: Nat, loom_width: Fraction, finished_width: Fraction }
 pub data Warp { end_length: Fraction, total: Fraction }
 pub data Weft { picks: Nat, total: Fraction }
+
+// A stretch of the warp on the loom: the picks in it, and its length in hundredths. That's the
+// length that's printed, so the weaver can add these up and get the plan's own figures.
+pub data Stretch { picks: Nat, hundredths: Nat }
+
+pub fn Stretch.length(self) -> Fraction { Fraction.of_hundredths(@hundredths) }
 
 // The claims run forward, as the weaver does, where the code runs backward.
 pub spec fn after(losses: Losses, length: Ratio) -> Ratio {
@@ -58,14 +64,17 @@ pub fn plan_for(cloth: Cloth) -> Plan {
 
   // Both totals follow from the rounded count.
   claim result.threading == threading(cloth)
-  claim result.warp == warp_for(cloth, result.threading.ends)
-  claim result.weft == weft_for(cloth, result.threading.loom_width)
+  claim result.piece == piece_for(cloth)
+  claim result.warp == warp_for(cloth, result.piece, result.threading.ends)
+  claim result.weft == weft_for(result.piece, result.threading.loom_width)
 
   threaded = threading(cloth)
+  piece = piece_for(cloth)
   Plan {
     threading: threaded,
-    warp: warp_for(cloth, threaded.ends),
-    weft: weft_for(cloth, threaded.loom_width),
+    piece,
+    warp: warp_for(cloth, piece, threaded.ends),
+    weft: weft_for(piece, threaded.loom_width),
   }
 }
 
@@ -95,44 +104,49 @@ fn threading(cloth: Cloth) -> Threading {
   Threading { repeats, ends, loom_width, finished_width: loom_width.times(cloth.weft.kept()) }
 }
 
-// The length of warp that gets woven, before either loss.
-fn Cloth.length_to_weave(self) -> Fraction { @length.over(@warp.kept()) }
-
-fn warp_for(cloth: Cloth, ends: Nat) -> Warp {
-  spec end = exact(result.end_length)
-  spec wanted = exact(cloth.length)
-
-  // An end is the fewest hundredths that give the length, and there's that much for all of them.
-  claim end.bottom == 100
-  claim length_from_end(cloth, end).is_at_least(wanted)
-  claim not length_from_end(cloth, Ratio { top: end.top - 1, bottom: 100 }).is_at_least(wanted)
-  claim exact(result.total).equals(end.times(whole(ends.value())))
-
-  // Whatever the losses are, no end is shorter than the finished cloth and the waste together.
-  claim end.minus(exact(cloth.waste)).is_at_least(wanted) by {
-    losses_never_add(cloth.warp, end.minus(exact(cloth.waste)), wanted)
-  }
-
-  // The weaver cuts each end to the length that's printed, so round it before it's multiplied.
-  needed = cloth.length_to_weave().plus(cloth.waste)
-  end_length = Fraction { numerator: needed.hundredths(), denominator: Nat.from_u64(100) }
-  proof end_reaches(cloth, exact(needed), exact(end_length))
-  proof end_reaches(cloth, exact(needed), Ratio { top: exact(end_length).top - 1, bottom: 100 })
-  Warp { end_length, total: end_length.times(Fraction.whole(ends)) }
-}
-
-fn weft_for(cloth: Cloth, loom_width: Fraction) -> Weft {
+fn piece_for(cloth: Cloth) -> Stretch {
   spec per_unit = exact(cloth.picks_per_unit().value)
   spec wanted = exact(cloth.length)
 
-  // The picks are the fewest that reach the length, and each crosses the whole warp.
+  // The picks are the fewest that reach the length.
   claim length_from_picks(cloth, result.picks.value(), per_unit).is_at_least(wanted)
   claim not length_from_picks(cloth, result.picks.value() - 1, per_unit).is_at_least(wanted)
+
+  // Whatever the losses are, it's no shorter on the loom than it should be after washing.
+  claim exact(result.length()).is_at_least(wanted)
+
+  picks_needed = cloth.length.over(cloth.warp.kept()).times(cloth.picks_per_unit().value)
+  proof picks_reach(cloth, exact(picks_needed), picks_needed.ceiling().value())
+  proof picks_reach(cloth, exact(picks_needed), picks_needed.ceiling().value() - 1)
+  woven(picks_needed, cloth.picks_per_unit())
+}
+
+// Rounds up to whole picks, and gives them all of the warp that they fill.
+fn woven(picks_needed: Fraction, per_unit: Density) -> Stretch {
+  picks = picks_needed.ceiling()
+  Stretch { picks, hundredths: Fraction.whole(picks).over(per_unit.value).hundredths() }
+}
+
+fn warp_for(cloth: Cloth, used: Stretch, ends: Nat) -> Warp {
+  spec end = exact(result.end_length)
+  spec wanted = exact(used.length()).plus(exact(cloth.waste))
+
+  // An end is the fewest hundredths that hold the weaving and the waste, and there's that much for
+  // all of them.
+  claim end.bottom == 100
+  claim end.is_at_least(wanted)
+  claim not Ratio { top: end.top - 1, bottom: 100 }.is_at_least(wanted)
+  claim exact(result.total).equals(end.times(whole(ends.value())))
+
+  // The weaver cuts each end to the length that's printed, so round it before it's multiplied.
+  end_length = Fraction.of_hundredths(used.length().plus(cloth.waste).hundredths())
+  Warp { end_length, total: end_length.times(Fraction.whole(ends)) }
+}
+
+fn weft_for(used: Stretch, loom_width: Fraction) -> Weft {
+  // Each pick crosses the whole warp.
+  claim result.picks == used.picks
   claim exact(result.total).equals(exact(loom_width).times(whole(result.picks.value())))
 
-  picks_needed = cloth.length_to_weave().times(cloth.picks_per_unit().value)
-  picks = picks_needed.ceiling()
-  proof picks_reach(cloth, exact(picks_needed), picks.value())
-  proof picks_reach(cloth, exact(picks_needed), picks.value() - 1)
-  Weft { picks, total: loom_width.times(Fraction.whole(picks)) }
+  Weft { picks: used.picks, total: loom_width.times(Fraction.whole(used.picks)) }
 }

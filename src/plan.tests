@@ -48,8 +48,8 @@ test "the waste is added after the losses, once to each end" {
 
 test "an end is rounded up to a hundredth, and the total is made of such ends" {
   warp = plan_for(Cloth { ..scarf(ratio(81, 10)), length: ratio(57_001, 1000) }).warp
-  expect is_same_number(warp.end_length, ratio(10_001, 100))
-  expect is_same_number(warp.total, ratio(20_002))
+  expect is_same_number(warp.end_length, ratio(10_007, 100))  // 1201 picks fill 75.0625.
+  expect is_same_number(warp.total, ratio(20_014))
 }
 
 test "the yarn totals follow from the rounded count" {
@@ -99,8 +99,7 @@ test "the plan matches adding one repeat, and one pick, at a time" (
 
   ends = threads_to_cover(width_eighths, sett, repeat, weft)
   picks = threads_to_cover(length_eighths, picks_per_unit, 1, warp)
-  kept = (100 - warp.0) * (100 - warp.1)
-  end_hundredths = (length_eighths * 125_000).ceil_div(kept) + Int(waste) * 100
+  end_hundredths = (picks * 100).ceil_div(picks_per_unit) + Int(waste) * 100
   expect plan.threading.ends == nat(ends)
   expect is_same_number(plan.warp.total, ratio(ends * end_hundredths, 100))
   expect is_same_number(plan.weft.total, ratio(picks * ends, sett))

@@ -4,7 +4,7 @@ import unicode
 import ./density { Density }
 import ./fraction { Fraction }
 import ./numerals { decimal_value }
-import ./plan { Cloth, Plan }
+import ./plan { Cloth, Plan, Stretch }
 import ./ratio { Ratio, exact }
 import ./reading {
   beside, count_in, density_in, is_rounded_up, length_in, says_balanced, without_balanced_remark,
@@ -34,7 +34,7 @@ pub fn rows(cloth: Cloth, plan: Plan, unit: Unit) -> List<List<Text>> {
   spec weft_cell = beside(result, 2, "Weft yarn")
 
   // Each label has its own figure beside it, in the unit that it names.
-  claim result.size == 8
+  claim result.size == 10
   claim count_in(beside(result, 0, "Warp ends")) == plan.threading.ends.value()
   claim shows_yarn(beside(result, 1, "Warp yarn"), plan.warp.total, unit)
   claim shows_yarn(without_balanced_remark(weft_cell), plan.weft.total, unit)
@@ -61,6 +61,8 @@ pub fn rows(cloth: Cloth, plan: Plan, unit: Unit) -> List<List<Text>> {
     ["Width on loom", unit.length(threading.loom_width)],
     ["Length of an end", unit.length(plan.warp.end_length)],
     ["Weft picks", unit.picks(plan.weft.picks, cloth.picks_per_unit())],
+    [],
+    ["Piece 1", unit.woven(plan.piece)],
   ]
 }
 
@@ -75,6 +77,11 @@ fn Unit.picks(self, count: Nat, per_unit: Density) -> Text {
   claim density_in(result, self) == some(per_unit.spelling.bytes)
 
   counted(count, "{per_unit.spelling} per {@symbol}")
+}
+
+fn Unit.woven(self, stretch: Stretch) -> Text {
+  noun = if stretch.picks == Nat.from_u64(1) { "pick" } else { "picks" }
+  "{@length(stretch.length())} ({stretch.picks.decimal()} {noun})"
 }
 
 spec fn shows_length(cell: [u8], length: Fraction, unit: Unit) -> Bool {

@@ -26,7 +26,7 @@ scarf() {
 
 expect_exit 0 scarf
 expect_text out '288 (36 repeats of 8)'
-expect_text out '771.76 yd'
+expect_text out '772 yd'
 
 expect_exit 2 scarf --sett 0
 expect_text err 'has to be more than 0'
@@ -47,13 +47,14 @@ expect_exit 0 scarf --width "20.52${zeros}1" --sett "12.$zeros" --weft-take-up "
 expect_text out '296 (37 repeats of 8)'
 
 # The proof that it never crashes leaves out the stack, so make all nine numbers that long. Each is
-# a hair under a round one, which leaves the figures easy to check: 3 to weave and 1 of waste.
+# a hair under a round one, which leaves the figures easy to check: 12 picks that fill a hair over 3,
+# and 1 of waste.
 nines=$(printf '%0131000d' 0 | tr 0 9)
 expect_exit 0 scarf --width "8.$nines" --length "0.74$nines" --sett "1.$nines" --picks "3.$nines" \
   --waste "0.$nines" --warp-take-up "49.$nines%" --warp-shrinkage "49.$nines%" \
   --weft-take-up "49.$nines%" --weft-shrinkage "49.$nines%"
 expect_text out 'Warp ends         72 (9 repeats of 8)'
-expect_text out 'Warp yarn         8 yd'
+expect_text out 'Warp yarn         8.02 yd'
 expect_text out 'Weft yarn         12.01 yd'
-[ "$(tail -n 1 out)" = "Weft picks        12 (3.$nines per in)" ] ||
+[ "$(sed -n 8p out)" = "Weft picks        12 (3.$nines per in)" ] ||
   { echo "the picks per unit aren't shown in full"; exit 1; }

@@ -33,9 +33,3 @@ proof fn picks_reach(cloth: Cloth, needed: Ratio, picks: Int) {
   claim length_from_picks(cloth, picks, per_unit).is_at_least(exact(cloth.length))
     == whole(picks).is_at_least(needed)
 }
-
-// Running forward from an end's length agrees with running backward from the cloth's.
-proof fn end_reaches(cloth: Cloth, needed: Ratio, end: Ratio) {
-  require needed == exact(cloth.length).over(left_by(cloth.warp)).plus(exact(cloth.waste))
-  claim length_from_end(cloth, end).is_at_least(exact(cloth.length)) == end.is_at_least(needed)
-}
