@@ -18,6 +18,8 @@ pub fn Fraction.of_hundredths(count: Nat) -> Fraction {
   Fraction { numerator: count, denominator: Nat.from_u64(100) }
 }
 
+pub fn Fraction.is_zero(self) -> Bool { @numerator.is_zero() }
+
 pub fn Fraction.is_below_one(self) -> Bool { @numerator.compare(@denominator) < 0 }
 
 pub fn Fraction.plus(self, other: Fraction) -> Fraction {

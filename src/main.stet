@@ -4,14 +4,17 @@ import io
 import ./density { Density }
 import ./fraction { Fraction, Positive }
 import ./loss { Loss, Losses }
+import ./pieces { Pieces }
 import ./plan { Cloth, plan_for }
 import ./report { Unit, report }
 
 // Works out the warp ends and the yarn for a cloth, from its size after washing.
 // Write a number as 12, 12.5, 25/2 or '12 1/2', and a loss as 10%, 0.1 or 1/10.
+// For several pieces on one warp, join groups with +, in weaving order, up to 1000 pieces in all.
+// So --length 4x28+60 is four towels of 28 and then a runner of 60.
 data Options {
   width: Positive,           // the width wanted after washing
-  length: Positive,          // the length wanted after washing
+  length: Pieces,            // each piece's length after washing, as 60 or 4x28+60
   sett: Density,             // ends per inch or cm on the loom
   repeat: Repeat,            // ends in one pattern repeat
   waste: Fraction,           // the length of each end that's wasted in tying on
@@ -33,7 +36,7 @@ table UnitName | meaning: Unit {
 
 Options is cli.Cli {
   width as "--width LENGTH",
-  length as "--length LENGTH",
+  length as "--length PIECES",
   sett as "--sett ENDS",
   repeat as "--repeat ENDS",
   waste as "--waste LENGTH",
@@ -51,7 +54,7 @@ fn Options.cloth(self) -> Cloth {
 
   Cloth {
     width: @width,
-    length: @length,
+    pieces: @length,
     sett: @sett,
     given_picks: @picks,
     ends_per_repeat: Nat.from_u64(u64(@repeat)),

@@ -217,6 +217,37 @@ test "of a density that's given twice, the one that counts is shown" with scenar
   })
 }
 
+test "pieces share one waste, and every group has its own row" with scenarios {
+  stdout = """
+    Warp ends         288 (36 repeats of 8)
+    Warp yarn         2434.24 yd
+    Weft yarn         2242 yd (assumes a balanced weave; see --picks)
+    Finished width    20.07 in
+
+    Width on loom     24 in
+    Length of an end  304.28 in
+    Weft picks        3363 (12 per in)
+
+    Pieces 1-4        33.84 in (406 picks) each
+    Piece 5           72.5 in (870 picks)
+    Piece 6           72.42 in (869 picks)
+
+    """
+  with_tool(() => {
+    expect run_scarf("--length 4x28+60+1x59.9") == CommandResult { stdout }
+  })
+}
+
+test "groups that are alike aren't merged" with scenarios {
+  with_tool(() => {
+    expect run_scarf("--length 998x60+2x60").stdout.ends_with("""
+      Pieces 1-998      72.5 in (870 picks) each
+      Pieces 999-1000   72.5 in (870 picks) each
+
+      """)
+  })
+}
+
 test "one pick isn't called picks" with scenarios {
   with_tool(() => {
     expect run_scarf("--length 1/20").stdout.ends_with("\nPiece 1           0.09 in (1 pick)\n")
@@ -232,11 +263,51 @@ test "a size or a density of 0 is refused" with scenarios {
 }
 
 test "a negative number, or one with a unit, is refused" with scenarios {
-  option = each("--width", "--length", "--sett", "--picks", "--waste")
+  option = each("--width", "--sett", "--picks", "--waste")
   value = each("-3", "3ft")
   rule = "has to be a number with no sign or unit, such as 12, 12.5 or '12 1/2'"
   with_tool(() => {
     expect run_scarf("{option} {value}") == refusal("{option} {rule}")
+  })
+}
+
+test "a length that isn't a number or groups, or that has too many pieces, is refused"
+    with scenarios {
+  value = each(
+    "-3",
+    "3ft",
+    "",
+    "0x28",
+    "4x28+0x60",
+    "2.5x28",
+    "4x",
+    "x28",
+    "28+",
+    "+28",
+    "28++60",
+    "2x3x4",
+    "4X28",
+    "4 x 28",
+    "4x 28",
+    "28 + 60",
+    "28,60",
+    "-4x28",
+    "4x-28",
+    "1001x4",
+    "600x4+401x5",
+    "18446744073709551617x4",
+  )
+  rule = "has to be a number with no sign or unit, such as 12, 12.5 or '12 1/2'"
+  with_tool(() => {
+    expect run_scarf("--length '{value}'")
+      == refusal("--length {rule}, or up to 1000 pieces, such as 4x28+60")
+  })
+}
+
+test "a piece with no length is refused in any group" with scenarios {
+  value = each("4x0", "0+28", "28+2x0/5+60", "4x28+0.0")
+  with_tool(() => {
+    expect run_scarf("--length {value}") == refusal("--length: has to be more than 0")
   })
 }
 

@@ -22,11 +22,18 @@ pub type Share =
   | decimal(Thousandths)
   | odds(Units, Parts)
 
+type Count = Int where 1 <= it <= 200
+
+// With no count, only the length is written.
+pub data Group { count: Count?, length: Number }
+
+pub type Groups = List<Group> where 1 <= it.size <= 5
+
 pub type System = unstated | inches | in | cm
 
 pub data Request {
   width: Number,
-  length: Number,
+  groups: Groups,
   sett: Number,
   repeat: AboveZero,
   waste: Number?,  // none is written as 0
@@ -89,9 +96,14 @@ fn Share.left(self) -> Exact {
   }
 }
 
+fn Group.written(self) -> Text {
+  if @count is some(count) { "{count}x{@length.written()}" } else { @length.written() }
+}
+
 pub fn Request.arguments(self) -> Text {
+  length = @groups.map(group => group.written()).join("+")
   [
-    "--width '{@width.written()}' --length '{@length.written()}' --sett '{@sett.written()}'",
+    "--width '{@width.written()}' --length '{length}' --sett '{@sett.written()}'",
     "--repeat {@repeat} --waste '{@waste?.written() else "0"}'",
     "--warp-take-up {@warp_take_up.written()} --warp-shrinkage {@warp_shrinkage.written()}",
     "--weft-take-up {@weft_take_up.written()} --weft-shrinkage {@weft_shrinkage.written()}",
@@ -134,6 +146,8 @@ fn Part.shown(self, unit: Str) -> Text {
   "{figure(@length)} {unit} ({@picks} pick{if @picks == 1 { "" } else { "s" }})"
 }
 
+fn row(label: Str, cell: Str) -> Text { "{label.pad_end(18)}{cell}\n" }
+
 pub fn Request.report(self) -> Text {
   (unit, yarn_unit, units_in_it) = if @system is :cm { ("cm", "m", 100) } else { ("in", "yd", 36) }
   to_yarn_unit = Exact { top: 1, bottom: units_in_it }
@@ -146,10 +160,31 @@ pub fn Request.report(self) -> Text {
   loom_width = repeat_width.times(Exact { top: repeats })
 
   density = @picks else @sett
-  piece = woven(@length.value(), length_left, density.value())
-  picks = piece.picks
-  waste = @waste?.value() else Exact { top: 0 }
-  end_length = rounded_up(piece.length.plus(waste))
+
+  // This lists every part that's on the warp, one at a time.
+  var parts = List<Part>(), loom_rows = "", pieces = 0
+  for group in @groups {
+    piece = woven(group.length.value(), length_left, density.value())
+    first = pieces + 1
+    for _ in 0..(group.count else 1) {
+      parts.push(piece)
+      pieces += 1
+    }
+
+    loom_rows += if first == pieces {
+      row("Piece {first}", piece.shown(unit))
+    } else {
+      row("Pieces {first}-{pieces}", "{piece.shown(unit)} each")
+    }
+  }
+
+  var used = Exact { top: 0, bottom: 100 }, picks: i128 = 0
+  for part in parts {
+    used = used.plus(part.length)
+    picks += part.picks
+  }
+
+  end_length = rounded_up(used.plus(@waste?.value() else Exact { top: 0 }))
   weft = loom_width.times(Exact { top: picks }).times(to_yarn_unit)
   remark = if @picks is none { " (assumes a balanced weave; see --picks)" } else { "" }
 
@@ -163,7 +198,6 @@ pub fn Request.report(self) -> Text {
     Length of an end  {figure(end_length)} {unit}
     Weft picks        {picks} ({density.written()} per {unit})
 
-    Piece 1           {piece.shown(unit)}
-
+    {loom_rows}
     """
 }

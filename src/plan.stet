@@ -3,6 +3,7 @@ import big { Nat }
 import ./density { Density }
 import ./fraction { Fraction, Positive }
 import ./loss { Losses }
+import ./pieces { Group, PieceCount, Pieces }
 import ./ratio { Ratio, exact, whole }
 
 part proofs/plan
@@ -12,7 +13,7 @@ type Count = Nat where not it.is_zero()
 // What the weaver supplies. The size is the one wanted after washing.
 pub data Cloth {
   width: Positive,
-  length: Positive,
+  pieces: Pieces,
   sett: Density,
   given_picks: Density?,
   ends_per_repeat: Count,
@@ -24,7 +25,7 @@ pub data Cloth {
 // If the weaver doesn't give the picks, the weave is taken to be balanced.
 pub fn Cloth.picks_per_unit(self) -> Density { @given_picks else @sett }
 
-pub data Plan { threading: Threading, piece: Stretch, warp: Warp, weft: Weft }
+pub data Plan { threading: Threading, layout: Layout, warp: Warp, weft: Weft }
 pub data Threading { repeats: Nat, ends: Nat, loom_width: Fraction, finished_width: Fraction }
 pub data Warp { end_length: Fraction, total: Fraction }
 pub data Weft { picks: Nat, total: Fraction }
@@ -35,6 +36,19 @@ pub data Stretch { picks: Nat, hundredths: Nat }
 
 pub fn Stretch.length(self) -> Fraction { Fraction.of_hundredths(@hundredths) }
 
+fn Stretch.plus(self, other: Stretch) -> Stretch {
+  Stretch { picks: @picks.add(other.picks), hundredths: @hundredths.add(other.hundredths) }
+}
+
+fn Stretch.times(self, count: PieceCount) -> Stretch {
+  factor = Nat.from_u64(u64(count))
+  Stretch { picks: @picks.mul(factor), hundredths: @hundredths.mul(factor) }
+}
+
+// What goes along the warp. There's a run for each group of pieces.
+pub data Layout { runs: List<Run> }
+pub data Run { count: PieceCount, each: Stretch }
+
 // The claims run forward, as the weaver does, where the code runs backward.
 pub spec fn after(losses: Losses, length: Ratio) -> Ratio {
   woven = length.times(whole(1).minus(exact(losses.take_up.share)))
@@ -43,6 +57,14 @@ pub spec fn after(losses: Losses, length: Ratio) -> Ratio {
 
 pub spec fn washed_width(cloth: Cloth, ends: Int) -> Ratio {
   after(cloth.weft, whole(ends).over(exact(cloth.sett.value)))
+}
+
+// The finished length of all of the cloth that was asked for.
+pub spec fn length_wanted(cloth: Cloth) -> Ratio { length_of_groups(cloth.pieces.groups) }
+
+spec fn length_of_groups(groups: [Group]) -> Ratio {
+  last = groups.last() else return whole(0)
+  length_of_groups(groups[..groups.size - 1]).plus(exact(last.length).times(whole(last.count)))
 }
 
 // The finished length that one end of this length gives.
@@ -64,17 +86,18 @@ pub fn plan_for(cloth: Cloth) -> Plan {
 
   // Both totals follow from the rounded count.
   claim result.threading == threading(cloth)
-  claim result.piece == piece_for(cloth)
-  claim result.warp == warp_for(cloth, result.piece, result.threading.ends)
-  claim result.weft == weft_for(result.piece, result.threading.loom_width)
+  claim result.layout == layout_for(cloth)
+  claim result.warp == warp_for(cloth, result.layout.total(), result.threading.ends)
+  claim result.weft == weft_for(result.layout.total(), result.threading.loom_width)
 
   threaded = threading(cloth)
-  piece = piece_for(cloth)
+  layout = layout_for(cloth)
+  used = layout.total()
   Plan {
     threading: threaded,
-    piece,
-    warp: warp_for(cloth, piece, threaded.ends),
-    weft: weft_for(piece, threaded.loom_width),
+    layout,
+    warp: warp_for(cloth, used, threaded.ends),
+    weft: weft_for(used, threaded.loom_width),
   }
 }
 
@@ -104,27 +127,38 @@ fn threading(cloth: Cloth) -> Threading {
   Threading { repeats, ends, loom_width, finished_width: loom_width.times(cloth.weft.kept()) }
 }
 
-fn piece_for(cloth: Cloth) -> Stretch {
-  spec per_unit = exact(cloth.picks_per_unit().value)
-  spec wanted = exact(cloth.length)
+fn layout_for(cloth: Cloth) -> Layout {
+  spec beat = exact(cloth.picks_per_unit().value)
 
-  // The picks are the fewest that reach the length.
-  claim length_from_picks(cloth, result.picks.value(), per_unit).is_at_least(wanted)
-  claim not length_from_picks(cloth, result.picks.value() - 1, per_unit).is_at_least(wanted)
+  // Each piece gets the fewest picks that reach its length.
+  claim result.runs.size == cloth.pieces.groups.size
+  claim every at, group in cloth.pieces.groups {
+    picks = result.runs[at].each.picks.value()
+    length_from_picks(cloth, picks, beat).is_at_least(exact(group.length))
+      and not length_from_picks(cloth, picks - 1, beat).is_at_least(exact(group.length))
+  }
 
-  // Whatever the losses are, it's no shorter on the loom than it should be after washing.
-  claim exact(result.length()).is_at_least(wanted)
-
-  picks_needed = cloth.length.over(cloth.warp.kept()).times(cloth.picks_per_unit().value)
-  proof picks_reach(cloth, exact(picks_needed), picks_needed.ceiling().value())
-  proof picks_reach(cloth, exact(picks_needed), picks_needed.ceiling().value() - 1)
-  woven(picks_needed, cloth.picks_per_unit())
+  per_unit = cloth.picks_per_unit()
+  per_washed_unit = per_unit.value.over(cloth.warp.kept())
+  Layout {
+    runs: cloth.pieces.groups.map(group => Run {
+      count: group.count,
+      each: woven(group.length.times(per_washed_unit), per_unit),
+    }),
+  }
 }
 
 // Rounds up to whole picks, and gives them all of the warp that they fill.
 fn woven(picks_needed: Fraction, per_unit: Density) -> Stretch {
   picks = picks_needed.ceiling()
   Stretch { picks, hundredths: Fraction.whole(picks).over(per_unit.value).hundredths() }
+}
+
+// Adds up every part, as often as it occurs.
+fn Layout.total(self) -> Stretch {
+  var total = Stretch { picks: Nat.zero(), hundredths: Nat.zero() }
+  for run in @runs { total = total.plus(run.each.times(run.count)) }
+  total
 }
 
 fn warp_for(cloth: Cloth, used: Stretch, ends: Nat) -> Warp {

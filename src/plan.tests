@@ -1,5 +1,8 @@
 import ./helpers { is_same_number, nat, per_unit, ratio }
 import ./loss { Loss }
+import ./pieces { Groups }
+
+fn one_piece(length: Fraction) -> Pieces { Groups { groups: [Group { count: 1, length }] } }
 
 fn percents(take_up: Int, shrinkage: Int) -> Losses {
   Losses {
@@ -13,7 +16,7 @@ fn percents(take_up: Int, shrinkage: Int) -> Losses {
 fn scarf(width: Positive) -> Cloth {
   Cloth {
     width,
-    length: ratio(57),
+    pieces: one_piece(ratio(57)),
     sett: per_unit("20"),
     given_picks: per_unit("16"),
     ends_per_repeat: nat(8),
@@ -47,7 +50,7 @@ test "the waste is added after the losses, once to each end" {
 }
 
 test "an end is rounded up to a hundredth, and the total is made of such ends" {
-  warp = plan_for(Cloth { ..scarf(ratio(81, 10)), length: ratio(57_001, 1000) }).warp
+  warp = plan_for(Cloth { ..scarf(ratio(81, 10)), pieces: one_piece(ratio(57_001, 1000)) }).warp
   expect is_same_number(warp.end_length, ratio(10_007, 100))  // 1201 picks fill 75.0625.
   expect is_same_number(warp.total, ratio(20_014))
 }
@@ -60,7 +63,8 @@ test "the yarn totals follow from the rounded count" {
 }
 
 test "part of a pick counts as a whole one" {
-  expect plan_for(Cloth { ..scarf(ratio(8)), length: ratio(57_001, 1000) }).weft.picks == nat(1201)
+  expect plan_for(Cloth { ..scarf(ratio(8)), pieces: one_piece(ratio(57_001, 1000)) }).weft.picks
+    == nat(1201)
 }
 
 type Small = Int where 1 <= it <= 60
@@ -88,7 +92,7 @@ test "the plan matches adding one repeat, and one pick, at a time" (
 ) {
   plan = plan_for(Cloth {
     width: ratio(width_eighths, 8),
-    length: ratio(length_eighths, 8),
+    pieces: one_piece(ratio(length_eighths, 8)),
     sett: per_unit("{sett}"),
     given_picks: per_unit("{picks_per_unit}"),
     ends_per_repeat: nat(repeat),

@@ -3,7 +3,8 @@
 import ./density { Density }
 import ./numerals { number_value }
 import ./plan {
-  Cloth, Plan, Warp, after, length_from_end, length_from_picks, plan_for, washed_width,
+  Cloth, Plan, Warp, after, length_from_end, length_from_picks, length_wanted, plan_for,
+  washed_width,
 }
 import ./ratio { Ratio, exact, whole }
 import ./reading {
@@ -32,7 +33,8 @@ pub proof fn warp_lasts(cloth: Cloth, unit: Unit) {
   claim count_in(beside(printed, 0, "Warp ends")) is some(ends)
     and ends > 0
     and yarn_in(beside(printed, 1, "Warp yarn"), unit) is some(yarn)
-    and length_from_end(cloth, yarn.times(scale).over(whole(ends))).is_at_least(exact(cloth.length))
+    and length_from_end(cloth, yarn.times(scale).over(whole(ends)))
+      .is_at_least(length_wanted(cloth))
 
   plan = plan_for(cloth)
   some_ends_are_needed(cloth, plan.threading.ends.value())
@@ -45,7 +47,7 @@ pub proof fn warp_lasts(cloth: Cloth, unit: Unit) {
 pub proof fn ends_are_long_enough(cloth: Cloth, unit: Unit) {
   spec printed = rows(cloth, plan_for(cloth), unit)
   claim length_in(beside(printed, 6, "Length of an end"), unit) is some(end_length)
-    and length_from_end(cloth, end_length).is_at_least(exact(cloth.length))
+    and length_from_end(cloth, end_length).is_at_least(length_wanted(cloth))
 
   if length_in(beside(printed, 6, "Length of an end"), unit) is some(end_length) {
     longer_end_will_do(cloth, end_length, exact(plan_for(cloth).warp.end_length))
@@ -74,7 +76,7 @@ pub proof fn cloth_is_long_enough(cloth: Cloth, unit: Unit) {
     and density_in(cell, unit) is some(density)
     and number_value(density) is some(per_unit)
     and per_unit.top > 0
-    and length_from_picks(cloth, picks, per_unit).is_at_least(exact(cloth.length))
+    and length_from_picks(cloth, picks, per_unit).is_at_least(length_wanted(cloth))
 
   spelling_has_its_value(cloth.picks_per_unit())
   if number_value(cloth.picks_per_unit().spelling) is some(per_unit) {
@@ -90,7 +92,7 @@ pub proof fn weft_lasts(cloth: Cloth, unit: Unit) {
   spec total = without_balanced_remark(beside(printed, 2, "Weft yarn"))
   claim count_in(beside(printed, 7, "Weft picks")) is some(picks)
     and length_from_picks(cloth, picks, exact(cloth.picks_per_unit().value))
-      .is_at_least(exact(cloth.length))
+      .is_at_least(length_wanted(cloth))
     and count_in(beside(printed, 0, "Warp ends")) is some(ends)
     and yarn_in(total, unit) is some(yarn)
     and yarn.times(scale).is_at_least(whole(ends).over(exact(cloth.sett.value)).times(whole(picks)))

@@ -4,7 +4,8 @@ import unicode
 import ./density { Density }
 import ./fraction { Fraction }
 import ./numerals { decimal_value }
-import ./plan { Cloth, Plan, Stretch }
+import ./pieces { PieceCount }
+import ./plan { Cloth, Layout, Plan, Stretch }
 import ./ratio { Ratio, exact }
 import ./reading {
   beside, count_in, density_in, is_rounded_up, length_in, says_balanced, without_balanced_remark,
@@ -34,7 +35,7 @@ pub fn rows(cloth: Cloth, plan: Plan, unit: Unit) -> List<List<Text>> {
   spec weft_cell = beside(result, 2, "Weft yarn")
 
   // Each label has its own figure beside it, in the unit that it names.
-  claim result.size == 10
+  claim result.size >= 9
   claim count_in(beside(result, 0, "Warp ends")) == plan.threading.ends.value()
   claim shows_yarn(beside(result, 1, "Warp yarn"), plan.warp.total, unit)
   claim shows_yarn(without_balanced_remark(weft_cell), plan.weft.total, unit)
@@ -49,7 +50,7 @@ pub fn rows(cloth: Cloth, plan: Plan, unit: Unit) -> List<List<Text>> {
 
   threading = plan.threading
   repeats = if threading.repeats == Nat.from_u64(1) { "repeat" } else { "repeats" }
-  [
+  summary: List<List<Text>> = [
     [
       "Warp ends",
       counted(threading.ends, "{threading.repeats} {repeats} of {cloth.ends_per_repeat}"),
@@ -62,8 +63,26 @@ pub fn rows(cloth: Cloth, plan: Plan, unit: Unit) -> List<List<Text>> {
     ["Length of an end", unit.length(plan.warp.end_length)],
     ["Weft picks", unit.picks(plan.weft.picks, cloth.picks_per_unit())],
     [],
-    ["Piece 1", unit.woven(plan.piece)],
   ]
+  summary + unit.piece_rows(plan.layout)
+}
+
+// Gives each group a row. The pieces are numbered from 1, in weaving order.
+fn Unit.piece_rows(self, layout: Layout) -> List<List<Text>> {
+  var found = List<List<Text>>(), before = 0
+  for run in layout.runs {
+    found.push([
+      pieces_label(before, run.count),
+      @woven(run.each, if run.count > 1 { " each" } else { "" }),
+    ])
+    before += run.count
+  }
+
+  found
+}
+
+fn pieces_label(before: Size, count: PieceCount) -> Text {
+  if count == 1 { "Piece {before + 1}" } else { "Pieces {before + 1}-{before + count}" }
 }
 
 fn counted(count: Nat, remark: Str) -> Text {
@@ -79,9 +98,9 @@ fn Unit.picks(self, count: Nat, per_unit: Density) -> Text {
   counted(count, "{per_unit.spelling} per {@symbol}")
 }
 
-fn Unit.woven(self, stretch: Stretch) -> Text {
+fn Unit.woven(self, stretch: Stretch, remark: Str = "") -> Text {
   noun = if stretch.picks == Nat.from_u64(1) { "pick" } else { "picks" }
-  "{@length(stretch.length())} ({stretch.picks.decimal()} {noun})"
+  "{@length(stretch.length())} ({stretch.picks.decimal()} {noun}){remark}"
 }
 
 spec fn shows_length(cell: [u8], length: Fraction, unit: Unit) -> Bool {

@@ -25,11 +25,11 @@ spec fn left_by(losses: Losses) -> Ratio {
 }
 
 // Running forward from a number of picks agrees with running backward from the length.
-proof fn picks_reach(cloth: Cloth, needed: Ratio, picks: Int) {
+proof fn picks_reach(cloth: Cloth, wanted: Ratio, needed: Ratio, picks: Int) {
   spec per_unit = exact(cloth.picks_per_unit().value)
 
-  require needed == exact(cloth.length).over(left_by(cloth.warp)).times(per_unit)
+  require needed == wanted.times(per_unit.over(left_by(cloth.warp)))
 
-  claim length_from_picks(cloth, picks, per_unit).is_at_least(exact(cloth.length))
+  claim length_from_picks(cloth, picks, per_unit).is_at_least(wanted)
     == whole(picks).is_at_least(needed)
 }

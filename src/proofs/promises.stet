@@ -23,8 +23,8 @@ proof fn some_ends_are_needed(cloth: Cloth, ends: Int) {
 }
 
 proof fn longer_weave_will_do(cloth: Cloth, longer: Ratio, length: Ratio) {
-  require longer.is_at_least(length), after(cloth.warp, length).is_at_least(exact(cloth.length))
-  claim after(cloth.warp, longer).is_at_least(exact(cloth.length))
+  require longer.is_at_least(length), after(cloth.warp, length).is_at_least(length_wanted(cloth))
+  claim after(cloth.warp, longer).is_at_least(length_wanted(cloth))
 
   woven = whole(1).minus(exact(cloth.warp.take_up.share))
   washed = whole(1).minus(exact(cloth.warp.shrinkage.share))
@@ -36,8 +36,8 @@ proof fn longer_weave_will_do(cloth: Cloth, longer: Ratio, length: Ratio) {
 
 proof fn longer_end_will_do(cloth: Cloth, longer: Ratio, end_length: Ratio) {
   require longer.is_at_least(end_length)
-  require length_from_end(cloth, end_length).is_at_least(exact(cloth.length))
-  claim length_from_end(cloth, longer).is_at_least(exact(cloth.length))
+  require length_from_end(cloth, end_length).is_at_least(length_wanted(cloth))
+  claim length_from_end(cloth, longer).is_at_least(length_wanted(cloth))
 
   waste = exact(cloth.waste)
   longer_weave_will_do(cloth, longer.minus(waste), end_length.minus(waste))
@@ -53,9 +53,9 @@ proof fn same_beat_will_do(cloth: Cloth, picks: Int, per_unit: Ratio) {
   spec planned = exact(cloth.picks_per_unit().value)
 
   require per_unit.top > 0, planned.equals(per_unit)
-  require length_from_picks(cloth, picks, planned).is_at_least(exact(cloth.length))
+  require length_from_picks(cloth, picks, planned).is_at_least(length_wanted(cloth))
 
-  claim length_from_picks(cloth, picks, per_unit).is_at_least(exact(cloth.length))
+  claim length_from_picks(cloth, picks, per_unit).is_at_least(length_wanted(cloth))
 
   longer_weave_will_do(cloth, whole(picks).over(per_unit), whole(picks).over(planned))
 }
@@ -63,8 +63,9 @@ proof fn same_beat_will_do(cloth: Cloth, picks: Int, per_unit: Ratio) {
 proof fn warp_will_do(cloth: Cloth, ends: Int, warp: Warp, yarn: Ratio, scale: Ratio) {
   require ends > 0, scale.top > 0, yarn.is_at_least(exact(warp.total).over(scale))
   require exact(warp.total).equals(exact(warp.end_length).times(whole(ends)))
-  require length_from_end(cloth, exact(warp.end_length)).is_at_least(exact(cloth.length))
-  claim length_from_end(cloth, yarn.times(scale).over(whole(ends))).is_at_least(exact(cloth.length))
+  require length_from_end(cloth, exact(warp.end_length)).is_at_least(length_wanted(cloth))
+  claim length_from_end(cloth, yarn.times(scale).over(whole(ends)))
+    .is_at_least(length_wanted(cloth))
 
   // The yarn covers the total, which is an end's length for every end.
   order_carries(yarn.times(scale), exact(warp.total), exact(warp.end_length).times(whole(ends)))
