@@ -14,6 +14,8 @@ pub fn Fraction.whole(number: Nat) -> Fraction {
   Fraction { numerator: number, denominator: Nat.from_u64(1) }
 }
 
+pub fn Fraction.zero() -> Fraction { Fraction.whole(Nat.zero()) }
+
 pub fn Fraction.of_hundredths(count: Nat) -> Fraction {
   Fraction { numerator: count, denominator: Nat.from_u64(100) }
 }

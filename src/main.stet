@@ -23,6 +23,7 @@ data Options {
   weft_take_up: Loss,        // width lost in weaving
   weft_shrinkage: Loss,      // width then lost in washing
   picks: Density?,           // weft rows per inch or cm on the loom (default: the sett)
+  hem: Fraction?,            // cloth at each end of every piece, after washing (default: 0)
   unit: UnitName = :inches,  // the unit of every length, and of the sett
 }
 
@@ -45,6 +46,7 @@ Options is cli.Cli {
   weft_take_up as "--weft-take-up LOSS",
   weft_shrinkage as "--weft-shrinkage LOSS",
   picks as "--picks PICKS",
+  hem as "--hem LENGTH",
   unit as "--unit"
 }
 
@@ -55,6 +57,7 @@ fn Options.cloth(self) -> Cloth {
   Cloth {
     width: @width,
     pieces: @length,
+    hem: @hem else Fraction.zero(),
     sett: @sett,
     given_picks: @picks,
     ends_per_repeat: Nat.from_u64(u64(@repeat)),

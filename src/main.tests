@@ -248,6 +248,25 @@ test "groups that are alike aren't merged" with scenarios {
   })
 }
 
+test "the most pieces, each with two hems" with scenarios {
+  options = "--width 4 --length 1000x4 --sett 5 --repeat 2 --waste 18 --picks 3 --hem 1/2"
+  stdout = """
+    Warp ends         24 (12 repeats of 2)
+    Warp yarn         4238.67 yd
+    Weft yarn         2533.34 yd
+    Finished width    4.02 in
+
+    Width on loom     4.8 in
+    Length of an end  6358 in
+    Weft picks        19000 (3 per in)
+
+    Each hem          0.67 in (2 picks)
+    Pieces 1-1000     5 in (15 picks) each, plus hems
+
+    """
+  with_tool(() => { expect run_scarf(options) == CommandResult { stdout } })
+}
+
 test "one pick isn't called picks" with scenarios {
   with_tool(() => {
     expect run_scarf("--length 1/20").stdout.ends_with("\nPiece 1           0.09 in (1 pick)\n")
@@ -263,7 +282,7 @@ test "a size or a density of 0 is refused" with scenarios {
 }
 
 test "a negative number, or one with a unit, is refused" with scenarios {
-  option = each("--width", "--sett", "--picks", "--waste")
+  option = each("--width", "--sett", "--picks", "--waste", "--hem")
   value = each("-3", "3ft")
   rule = "has to be a number with no sign or unit, such as 12, 12.5 or '12 1/2'"
   with_tool(() => {

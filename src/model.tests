@@ -42,6 +42,7 @@ pub data Request {
   weft_take_up: Share,
   weft_shrinkage: Share,
   picks: Number?,
+  hem: Number?,
   system: System,
 }
 
@@ -100,6 +101,10 @@ fn Group.written(self) -> Text {
   if @count is some(count) { "{count}x{@length.written()}" } else { @length.written() }
 }
 
+fn optional(name: Str, value: Number?) -> Text {
+  if value is some(number) { "{name} '{number.written()}'" } else { "" }
+}
+
 pub fn Request.arguments(self) -> Text {
   length = @groups.map(group => group.written()).join("+")
   [
@@ -107,7 +112,8 @@ pub fn Request.arguments(self) -> Text {
     "--repeat {@repeat} --waste '{@waste?.written() else "0"}'",
     "--warp-take-up {@warp_take_up.written()} --warp-shrinkage {@warp_shrinkage.written()}",
     "--weft-take-up {@weft_take_up.written()} --weft-shrinkage {@weft_shrinkage.written()}",
-    if @picks is some(picks) { "--picks '{picks.written()}'" } else { "" },
+    optional("--picks", @picks),
+    optional("--hem", @hem),
     if @system is :unstated { "" } else { "--unit {@system.name}" },
   ].join(" ")
 }
@@ -163,18 +169,26 @@ pub fn Request.report(self) -> Text {
 
   // This lists every part that's on the warp, one at a time.
   var parts = List<Part>(), loom_rows = "", pieces = 0
+  var at_each_end = List<Part>(), plus_hems = ""
+  if @hem is some(wanted) {
+    hem = woven(wanted.value(), length_left, density.value())
+    at_each_end.push(hem)
+    loom_rows += row("Each hem", hem.shown(unit))
+    plus_hems = ", plus hems"
+  }
+
   for group in @groups {
     piece = woven(group.length.value(), length_left, density.value())
     first = pieces + 1
     for _ in 0..(group.count else 1) {
-      parts.push(piece)
+      parts += at_each_end + [piece] + at_each_end.reversed()
       pieces += 1
     }
 
     loom_rows += if first == pieces {
-      row("Piece {first}", piece.shown(unit))
+      row("Piece {first}", "{piece.shown(unit)}{plus_hems}")
     } else {
-      row("Pieces {first}-{pieces}", "{piece.shown(unit)} each")
+      row("Pieces {first}-{pieces}", "{piece.shown(unit)} each{plus_hems}")
     }
   }
 

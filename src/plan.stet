@@ -14,6 +14,7 @@ type Count = Nat where not it.is_zero()
 pub data Cloth {
   width: Positive,
   pieces: Pieces,
+  hem: Fraction,
   sett: Density,
   given_picks: Density?,
   ends_per_repeat: Count,
@@ -45,8 +46,8 @@ fn Stretch.times(self, count: PieceCount) -> Stretch {
   Stretch { picks: @picks.mul(factor), hundredths: @hundredths.mul(factor) }
 }
 
-// What goes along the warp. There's a run for each group of pieces.
-pub data Layout { runs: List<Run> }
+// What goes along the warp. There's a run for each group of pieces, and each piece has two hems.
+pub data Layout { hem: Stretch, runs: List<Run> }
 pub data Run { count: PieceCount, each: Stretch }
 
 // The claims run forward, as the weaver does, where the code runs backward.
@@ -59,12 +60,15 @@ pub spec fn washed_width(cloth: Cloth, ends: Int) -> Ratio {
   after(cloth.weft, whole(ends).over(exact(cloth.sett.value)))
 }
 
-// The finished length of all of the cloth that was asked for.
-pub spec fn length_wanted(cloth: Cloth) -> Ratio { length_of_groups(cloth.pieces.groups) }
+// The finished length of all of the cloth that was asked for, with its hems.
+pub spec fn length_wanted(cloth: Cloth) -> Ratio {
+  length_of_groups(cloth.pieces.groups, exact(cloth.hem))
+}
 
-spec fn length_of_groups(groups: [Group]) -> Ratio {
+spec fn length_of_groups(groups: [Group], hem: Ratio) -> Ratio {
   last = groups.last() else return whole(0)
-  length_of_groups(groups[..groups.size - 1]).plus(exact(last.length).times(whole(last.count)))
+  hemmed = exact(last.length).plus(hem.times(whole(2)))
+  length_of_groups(groups[..groups.size - 1], hem).plus(hemmed.times(whole(last.count)))
 }
 
 // The finished length that one end of this length gives.
@@ -141,6 +145,7 @@ fn layout_for(cloth: Cloth) -> Layout {
   per_unit = cloth.picks_per_unit()
   per_washed_unit = per_unit.value.over(cloth.warp.kept())
   Layout {
+    hem: woven(cloth.hem.times(per_washed_unit), per_unit),
     runs: cloth.pieces.groups.map(group => Run {
       count: group.count,
       each: woven(group.length.times(per_washed_unit), per_unit),
@@ -156,8 +161,12 @@ fn woven(picks_needed: Fraction, per_unit: Density) -> Stretch {
 
 // Adds up every part, as often as it occurs.
 fn Layout.total(self) -> Stretch {
+  both_ends = @hem.times(2)
   var total = Stretch { picks: Nat.zero(), hundredths: Nat.zero() }
-  for run in @runs { total = total.plus(run.each.times(run.count)) }
+  for run in @runs {
+    total = total.plus(run.each.plus(both_ends).times(run.count))
+  }
+
   total
 }
 

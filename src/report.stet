@@ -64,17 +64,23 @@ pub fn rows(cloth: Cloth, plan: Plan, unit: Unit) -> List<List<Text>> {
     ["Weft picks", unit.picks(plan.weft.picks, cloth.picks_per_unit())],
     [],
   ]
-  summary + unit.piece_rows(plan.layout)
+  summary + unit.shared_rows(cloth, plan.layout) + unit.piece_rows(cloth, plan.layout)
+}
+
+// The rows that aren't about one group. A part that's 0 is left out.
+fn Unit.shared_rows(self, cloth: Cloth, layout: Layout) -> List<List<Text>> {
+  var found = List<List<Text>>()
+  if not cloth.hem.is_zero() { found.push(["Each hem", @woven(layout.hem)]) }
+  found
 }
 
 // Gives each group a row. The pieces are numbered from 1, in weaving order.
-fn Unit.piece_rows(self, layout: Layout) -> List<List<Text>> {
+fn Unit.piece_rows(self, cloth: Cloth, layout: Layout) -> List<List<Text>> {
+  hems = if cloth.hem.is_zero() { "" } else { ", plus hems" }
   var found = List<List<Text>>(), before = 0
   for run in layout.runs {
-    found.push([
-      pieces_label(before, run.count),
-      @woven(run.each, if run.count > 1 { " each" } else { "" }),
-    ])
+    each = if run.count > 1 { " each" } else { "" }
+    found.push([pieces_label(before, run.count), @woven(run.each, "{each}{hems}")])
     before += run.count
   }
 
