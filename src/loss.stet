@@ -31,7 +31,7 @@ pub Loss is Shown, FromText {
 // The two losses of one direction.
 pub data Losses { take_up: Loss, shrinkage: Loss }
 
-fn Loss.kept(self) -> Positive {
+pub fn Loss.kept(self) -> Positive {
   Fraction {
     numerator: @share.denominator.checked_sub(@share.numerator) else panic("a loss is less than 1"),
     denominator: @share.denominator,

@@ -24,6 +24,7 @@ data Options {
   weft_shrinkage: Loss,      // width then lost in washing
   picks: Density?,           // weft rows per inch or cm on the loom (default: the sett)
   hem: Fraction?,            // cloth at each end of every piece, after washing (default: 0)
+  fringe: Fraction?,         // unwoven warp at each end of every piece, after washing (default: 0)
   unit: UnitName = :inches,  // the unit of every length, and of the sett
 }
 
@@ -47,6 +48,7 @@ Options is cli.Cli {
   weft_shrinkage as "--weft-shrinkage LOSS",
   picks as "--picks PICKS",
   hem as "--hem LENGTH",
+  fringe as "--fringe LENGTH",
   unit as "--unit"
 }
 
@@ -58,6 +60,7 @@ fn Options.cloth(self) -> Cloth {
     width: @width,
     pieces: @length,
     hem: @hem else Fraction.zero(),
+    fringe: @fringe else Fraction.zero(),
     sett: @sett,
     given_picks: @picks,
     ends_per_repeat: Nat.from_u64(u64(@repeat)),

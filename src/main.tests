@@ -267,6 +267,46 @@ test "the most pieces, each with two hems" with scenarios {
   with_tool(() => { expect run_scarf(options) == CommandResult { stdout } })
 }
 
+test "a fringe shrinks, but has no take-up and takes no weft" with scenarios {
+  options = "--width 8 --length 2x60 --repeat 4 --fringe 6"
+  stdout = """
+    Warp ends         116 (29 repeats of 4)
+    Warp yarn         628.72 yd
+    Weft yarn         467.23 yd (assumes a balanced weave; see --picks)
+    Finished width    8.09 in
+
+    Width on loom     9.67 in
+    Length of an end  195.12 in
+    Weft picks        1740 (12 per in)
+
+    Each fringe       6.53 in
+    Pieces 1-2        72.5 in (870 picks) each
+
+    """
+  with_tool(() => { expect run_scarf(options) == CommandResult { stdout } })
+}
+
+test "parts that fit perfectly gain no pick and no hundredth" with scenarios {
+  options = "--width 8 --length 10x7.2 --sett 10 --repeat 4 --waste 20 --warp-shrinkage 20% "
+    + "--weft-take-up 0 --weft-shrinkage 20% --picks 10 --hem 0.72 --fringe 0.8"
+  stdout = """
+    Warp ends         100 (25 repeats of 4)
+    Warp yarn         444.45 yd
+    Weft yarn         333.34 yd
+    Finished width    8 in
+
+    Width on loom     10 in
+    Length of an end  160 in
+    Weft picks        1200 (10 per in)
+
+    Each fringe       1 in
+    Each hem          1 in (10 picks)
+    Pieces 1-10       10 in (100 picks) each, plus hems
+
+    """
+  with_tool(() => { expect run_scarf(options) == CommandResult { stdout } })
+}
+
 test "one pick isn't called picks" with scenarios {
   with_tool(() => {
     expect run_scarf("--length 1/20").stdout.ends_with("\nPiece 1           0.09 in (1 pick)\n")
@@ -282,7 +322,7 @@ test "a size or a density of 0 is refused" with scenarios {
 }
 
 test "a negative number, or one with a unit, is refused" with scenarios {
-  option = each("--width", "--sett", "--picks", "--waste", "--hem")
+  option = each("--width", "--sett", "--picks", "--waste", "--hem", "--fringe")
   value = each("-3", "3ft")
   rule = "has to be a number with no sign or unit, such as 12, 12.5 or '12 1/2'"
   with_tool(() => {

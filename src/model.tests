@@ -43,6 +43,7 @@ pub data Request {
   weft_shrinkage: Share,
   picks: Number?,
   hem: Number?,
+  fringe: Number?,
   system: System,
 }
 
@@ -114,6 +115,7 @@ pub fn Request.arguments(self) -> Text {
     "--weft-take-up {@weft_take_up.written()} --weft-shrinkage {@weft_shrinkage.written()}",
     optional("--picks", @picks),
     optional("--hem", @hem),
+    optional("--fringe", @fringe),
     if @system is :unstated { "" } else { "--unit {@system.name}" },
   ].join(" ")
 }
@@ -170,6 +172,13 @@ pub fn Request.report(self) -> Text {
   // This lists every part that's on the warp, one at a time.
   var parts = List<Part>(), loom_rows = "", pieces = 0
   var at_each_end = List<Part>(), plus_hems = ""
+  if @fringe is some(wanted) {
+    washed_hundredth = Exact { top: 1, bottom: 100 }.times(@warp_shrinkage.left())
+    length = Exact { top: steps_to_reach(wanted.value(), washed_hundredth), bottom: 100 }
+    at_each_end.push(Part { length, picks: 0 })
+    loom_rows += row("Each fringe", "{figure(length)} {unit}")
+  }
+
   if @hem is some(wanted) {
     hem = woven(wanted.value(), length_left, density.value())
     at_each_end.push(hem)

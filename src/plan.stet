@@ -15,6 +15,7 @@ pub data Cloth {
   width: Positive,
   pieces: Pieces,
   hem: Fraction,
+  fringe: Fraction,
   sett: Density,
   given_picks: Density?,
   ends_per_repeat: Count,
@@ -46,8 +47,9 @@ fn Stretch.times(self, count: PieceCount) -> Stretch {
   Stretch { picks: @picks.mul(factor), hundredths: @hundredths.mul(factor) }
 }
 
-// What goes along the warp. There's a run for each group of pieces, and each piece has two hems.
-pub data Layout { hem: Stretch, runs: List<Run> }
+// What goes along the warp. There's a run for each group of pieces, and each piece has a hem and a
+// fringe of its own at both ends.
+pub data Layout { fringe: Stretch, hem: Stretch, runs: List<Run> }
 pub data Run { count: PieceCount, each: Stretch }
 
 // The claims run forward, as the weaver does, where the code runs backward.
@@ -144,7 +146,11 @@ fn layout_for(cloth: Cloth) -> Layout {
 
   per_unit = cloth.picks_per_unit()
   per_washed_unit = per_unit.value.over(cloth.warp.kept())
+
+  // A fringe has no weft to bend around, so it only shrinks.
+  fringe = cloth.fringe.over(cloth.warp.shrinkage.kept())
   Layout {
+    fringe: Stretch { picks: Nat.zero(), hundredths: fringe.hundredths() },
     hem: woven(cloth.hem.times(per_washed_unit), per_unit),
     runs: cloth.pieces.groups.map(group => Run {
       count: group.count,
@@ -161,7 +167,7 @@ fn woven(picks_needed: Fraction, per_unit: Density) -> Stretch {
 
 // Adds up every part, as often as it occurs.
 fn Layout.total(self) -> Stretch {
-  both_ends = @hem.times(2)
+  both_ends = @fringe.plus(@hem).times(2)
   var total = Stretch { picks: Nat.zero(), hundredths: Nat.zero() }
   for run in @runs {
     total = total.plus(run.each.plus(both_ends).times(run.count))

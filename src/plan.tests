@@ -18,6 +18,7 @@ fn scarf(width: Positive) -> Cloth {
     width,
     pieces: one_piece(ratio(57)),
     hem: ratio(0),
+    fringe: ratio(0),
     sett: per_unit("20"),
     given_picks: per_unit("16"),
     ends_per_repeat: nat(8),
@@ -95,6 +96,7 @@ test "the plan matches adding one repeat, and one pick, at a time" (
     width: ratio(width_eighths, 8),
     pieces: one_piece(ratio(length_eighths, 8)),
     hem: ratio(0),
+    fringe: ratio(0),
     sett: per_unit("{sett}"),
     given_picks: per_unit("{picks_per_unit}"),
     ends_per_repeat: nat(repeat),
