@@ -19,17 +19,52 @@ Build it with `stet build`, which writes tmp/main.
 
     Piece 1           72.5 in (870 picks)
 
-All of those options are required, and `--help` describes them. There are two more:
+All of those options are required, and `--help` describes them. These are optional:
 - `--picks 16` sets the weft rows per inch or cm on the loom. Without it, they equal the sett,
   and the weft total says that it assumes a balanced weave. A weft-faced rug takes far more.
 - `--unit cm` takes centimeters, with the sett per cm, and gives yarn in meters. Without it, the
   program takes inches and gives yarn in yards, as it does with `--unit inches` or `--unit in`.
+- `--hem`, `--fringe` and `--sample` are described below.
 
 Write a number as `12`, `12.5`, `25/2` or `'12 1/2'`, and a loss as `10%`, `0.1` or `1/10`. Each
 length is rounded up to a hundredth as it's printed, and the warp total allows for cutting every end
 to its printed length. The totals have no safety margin beyond that. The picks per unit are shown
 just as you wrote them. The exit code is 2 for a missing or senseless number, and 1 if the report
 can't be written.
+
+## Several pieces on one warp
+`--length` takes groups joined by `+`, in weaving order. A group is a length, or a count, `x` and a
+length, as in `4x28` or `'3x32 1/2'`. Each length is after washing, without hems or fringe. There
+can be 1000 pieces in all, and they share one waste. Each of these options is 0, or none, by default:
+- `--hem` is woven cloth at each end of every piece, measured after washing. Both warp losses apply.
+- `--fringe` is unwoven warp at each end of every piece, outside any hem, measured after washing. It
+  shrinks, but has no take-up and takes no weft. Neighbors don't share a fringe, and none comes out
+  of the waste.
+- `--sample` is woven once, before the first piece, and measured on the loom. Neither loss applies.
+
+Here are four towels and a runner:
+
+    $ tmp/main --width 18 --length 4x28+60 --sett 24 --repeat 24 --waste 24 \
+        --warp-take-up 10% --warp-shrinkage 8% --weft-take-up 5% --weft-shrinkage 12% \
+        --picks 24 --hem 1 --fringe 2 --sample 6
+    Warp ends         528 (22 repeats of 24)
+    Warp yarn         3985.82 yd
+    Weft yarn         3313.45 yd
+    Finished width    18.4 in
+
+    Width on loom     22 in
+    Length of an end  271.76 in
+    Weft picks        5422 (24 per in)
+
+    Sample            6 in (144 picks)
+    Each fringe       2.18 in
+    Each hem          1.21 in (29 picks)
+    Pieces 1-4        33.84 in (812 picks) each, plus hems
+    Piece 5           72.5 in (1740 picks), plus hems
+
+The last rows say what to weave, as it's measured on the loom. The sample, each hem and each piece
+get the fewest whole picks that reach their length, and the length shown is the warp that those
+picks fill. An end is the waste and all of those lengths, each as often as it occurs.
 
 ## What's proved
 **If you go by the report's figures,** for every cloth and in both units (src/promises.stet):

@@ -11,7 +11,9 @@ import ./report { Unit, report }
 // Works out the warp ends and the yarn for a cloth, from its size after washing.
 // Write a number as 12, 12.5, 25/2 or '12 1/2', and a loss as 10%, 0.1 or 1/10.
 // For several pieces on one warp, join groups with +, in weaving order, up to 1000 pieces in all.
-// So --length 4x28+60 is four towels of 28 and then a runner of 60.
+// Four towels of 28 and then a runner of 60, all hemmed, with a sample first, are
+// --length 4x28+60 --hem 1 --sample 6. A piece's length leaves out its hems and fringe.
+// The report ends with what to weave, as it's measured on the loom.
 data Options {
   width: Positive,           // the width wanted after washing
   length: Pieces,            // each piece's length after washing, as 60 or 4x28+60
@@ -25,6 +27,7 @@ data Options {
   picks: Density?,           // weft rows per inch or cm on the loom (default: the sett)
   hem: Fraction?,            // cloth at each end of every piece, after washing (default: 0)
   fringe: Fraction?,         // unwoven warp at each end of every piece, after washing (default: 0)
+  sample: Fraction?,         // woven once before the first piece, on the loom (default: 0)
   unit: UnitName = :inches,  // the unit of every length, and of the sett
 }
 
@@ -49,6 +52,7 @@ Options is cli.Cli {
   picks as "--picks PICKS",
   hem as "--hem LENGTH",
   fringe as "--fringe LENGTH",
+  sample as "--sample LENGTH",
   unit as "--unit"
 }
 
@@ -61,6 +65,7 @@ fn Options.cloth(self) -> Cloth {
     pieces: @length,
     hem: @hem else Fraction.zero(),
     fringe: @fringe else Fraction.zero(),
+    sample: @sample else Fraction.zero(),
     sett: @sett,
     given_picks: @picks,
     ends_per_repeat: Nat.from_u64(u64(@repeat)),

@@ -307,6 +307,58 @@ test "parts that fit perfectly gain no pick and no hundredth" with scenarios {
   with_tool(() => { expect run_scarf(options) == CommandResult { stdout } })
 }
 
+test "hemmed towels and a runner, with a sample that neither loss applies to" with scenarios {
+  options = "--width 18 --length 4x28+60 --sett 24 --repeat 24 --picks 24 --hem 1 --sample 6"
+  stdout = """
+    Warp ends         528 (22 repeats of 24)
+    Warp yarn         3666.08 yd
+    Weft yarn         3313.45 yd
+    Finished width    18.4 in
+
+    Width on loom     22 in
+    Length of an end  249.96 in
+    Weft picks        5422 (24 per in)
+
+    Sample            6 in (144 picks)
+    Each hem          1.21 in (29 picks)
+    Pieces 1-4        33.84 in (812 picks) each, plus hems
+    Piece 5           72.5 in (1740 picks), plus hems
+
+    """
+  with_tool(() => { expect run_scarf(options) == CommandResult { stdout } })
+}
+
+test "every kind of part, in centimeters, with a waste that isn't in hundredths" with scenarios {
+  options = "--width 30 --length '45+3x32 1/2+45' --sett 14/3 --repeat 4 --waste 60.125 "
+    + "--unit cm --picks 5.5 --hem 1.5 --fringe 4 --sample 1/10"
+  stdout = """
+    Warp ends         168 (42 repeats of 4)
+    Warp yarn         585.65 m
+    Weft yarn         484.92 m
+    Finished width    30.1 cm
+
+    Width on loom     36 cm
+    Length of an end  348.6 cm
+    Weft picks        1347 (5.5 per cm)
+
+    Sample            0.19 cm (1 pick)
+    Each fringe       4.35 cm
+    Each hem          1.82 cm (10 picks)
+    Piece 1           54.37 cm (299 picks), plus hems
+    Pieces 2-4        39.28 cm (216 picks) each, plus hems
+    Piece 5           54.37 cm (299 picks), plus hems
+
+    """
+  with_tool(() => { expect run_scarf(options) == CommandResult { stdout } })
+}
+
+test "a hem, a fringe or a sample of 0 is none, and the last one counts" with scenarios {
+  zero = each("0", "0.00", "0/5", "'0 0/5'")
+  options =
+    "--length 1x60 --hem 2 --fringe 2 --sample 2 --hem {zero} --fringe {zero} --sample {zero}"
+  with_tool(() => { expect run_scarf(options) == run_scarf() })
+}
+
 test "one pick isn't called picks" with scenarios {
   with_tool(() => {
     expect run_scarf("--length 1/20").stdout.ends_with("\nPiece 1           0.09 in (1 pick)\n")
@@ -322,7 +374,7 @@ test "a size or a density of 0 is refused" with scenarios {
 }
 
 test "a negative number, or one with a unit, is refused" with scenarios {
-  option = each("--width", "--sett", "--picks", "--waste", "--hem", "--fringe")
+  option = each("--width", "--sett", "--picks", "--waste", "--hem", "--fringe", "--sample")
   value = each("-3", "3ft")
   rule = "has to be a number with no sign or unit, such as 12, 12.5 or '12 1/2'"
   with_tool(() => {

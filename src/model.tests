@@ -44,6 +44,7 @@ pub data Request {
   picks: Number?,
   hem: Number?,
   fringe: Number?,
+  sample: Number?,
   system: System,
 }
 
@@ -116,6 +117,7 @@ pub fn Request.arguments(self) -> Text {
     optional("--picks", @picks),
     optional("--hem", @hem),
     optional("--fringe", @fringe),
+    optional("--sample", @sample),
     if @system is :unstated { "" } else { "--unit {@system.name}" },
   ].join(" ")
 }
@@ -171,6 +173,12 @@ pub fn Request.report(self) -> Text {
 
   // This lists every part that's on the warp, one at a time.
   var parts = List<Part>(), loom_rows = "", pieces = 0
+  if @sample is some(wanted) {
+    sample = woven(wanted.value(), Exact { top: 1 }, density.value())
+    parts.push(sample)
+    loom_rows += row("Sample", sample.shown(unit))
+  }
+
   var at_each_end = List<Part>(), plus_hems = ""
   if @fringe is some(wanted) {
     washed_hundredth = Exact { top: 1, bottom: 100 }.times(@warp_shrinkage.left())

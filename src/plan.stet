@@ -10,12 +10,14 @@ part proofs/plan
 
 type Count = Nat where not it.is_zero()
 
-// What the weaver supplies. The size is the one wanted after washing.
+// What the weaver supplies. The sizes are those wanted after washing, but the sample is measured on
+// the loom. A hem, a fringe or a sample of 0 is none.
 pub data Cloth {
   width: Positive,
   pieces: Pieces,
   hem: Fraction,
   fringe: Fraction,
+  sample: Fraction,
   sett: Density,
   given_picks: Density?,
   ends_per_repeat: Count,
@@ -49,7 +51,7 @@ fn Stretch.times(self, count: PieceCount) -> Stretch {
 
 // What goes along the warp. There's a run for each group of pieces, and each piece has a hem and a
 // fringe of its own at both ends.
-pub data Layout { fringe: Stretch, hem: Stretch, runs: List<Run> }
+pub data Layout { sample: Stretch, fringe: Stretch, hem: Stretch, runs: List<Run> }
 pub data Run { count: PieceCount, each: Stretch }
 
 // The claims run forward, as the weaver does, where the code runs backward.
@@ -150,6 +152,7 @@ fn layout_for(cloth: Cloth) -> Layout {
   // A fringe has no weft to bend around, so it only shrinks.
   fringe = cloth.fringe.over(cloth.warp.shrinkage.kept())
   Layout {
+    sample: woven(cloth.sample.times(per_unit.value), per_unit),
     fringe: Stretch { picks: Nat.zero(), hundredths: fringe.hundredths() },
     hem: woven(cloth.hem.times(per_washed_unit), per_unit),
     runs: cloth.pieces.groups.map(group => Run {
@@ -168,7 +171,7 @@ fn woven(picks_needed: Fraction, per_unit: Density) -> Stretch {
 // Adds up every part, as often as it occurs.
 fn Layout.total(self) -> Stretch {
   both_ends = @fringe.plus(@hem).times(2)
-  var total = Stretch { picks: Nat.zero(), hundredths: Nat.zero() }
+  var total = @sample
   for run in @runs {
     total = total.plus(run.each.plus(both_ends).times(run.count))
   }

@@ -70,6 +70,7 @@ pub fn rows(cloth: Cloth, plan: Plan, unit: Unit) -> List<List<Text>> {
 // The rows that aren't about one group. A part that's 0 is left out.
 fn Unit.shared_rows(self, cloth: Cloth, layout: Layout) -> List<List<Text>> {
   var found = List<List<Text>>()
+  if not cloth.sample.is_zero() { found.push(["Sample", @woven(layout.sample)]) }
   if not cloth.fringe.is_zero() { found.push(["Each fringe", @length(layout.fringe.length())]) }
   if not cloth.hem.is_zero() { found.push(["Each hem", @woven(layout.hem)]) }
   found
