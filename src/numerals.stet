@@ -50,6 +50,23 @@ pub spec fn loss_value(text: [u8]) -> Ratio? {
   if share.is_at_least(whole(1)) { none } else { share }
 }
 
+// The 4 of 4x28. A length by itself is one piece.
+pub spec fn count_value(group: [u8]) -> Int? {
+  claim (result else 0) >= 0
+
+  if group.cut('x') is (count, some(_)) { whole_value(count) } else { 1 }
+}
+
+// The 28 of 4x28, or of 28.
+pub spec fn length_value(group: [u8]) -> Ratio? { number_value(group.cut('x').1 else group) }
+
+// Each has a length and a count of at least 1, and there are 1000 pieces at most in all.
+pub spec fn are_groups(groups: [List<u8>]) -> Bool {
+  (every group in groups {
+    length_value(group) is not none and (count_value(group) else 0) >= 1
+  }) and groups.sum(group => count_value(group) else 0) <= 1000
+}
+
 // What was read has the text's value, and the text was refused only if it has none.
 pub spec fn is_read_as(found: Fraction?, value: Ratio?) -> Bool {
   if found is some(number) {
