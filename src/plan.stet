@@ -1,10 +1,14 @@
 // Works backward from a finished cloth to what goes on the loom. All lengths are in one unit.
 import big { Nat }
 import ./density { Density }
+import ./figures {
+  figures_of, hundredths_in, picks_in, pieces_in, is_fringe_for, is_sample_for, is_woven_for,
+  span_of,
+}
 import ./fraction { Fraction, Positive }
 import ./loss { Losses }
 import ./pieces { Group, PieceCount, Pieces }
-import ./ratio { Ratio, exact, whole }
+import ./ratio { Ratio, exact, factor_changes_sides, whole }
 
 part proofs/plan
 
@@ -136,43 +140,85 @@ fn threading(cloth: Cloth) -> Threading {
 }
 
 fn layout_for(cloth: Cloth) -> Layout {
-  spec beat = exact(cloth.picks_per_unit().value)
+  claim figures_of(result).are_for(cloth)
 
-  // Each piece gets the fewest picks that reach its length.
-  claim result.runs.size == cloth.pieces.groups.size
-  claim every at, group in cloth.pieces.groups {
-    picks = result.runs[at].each.picks.value()
-    length_from_picks(cloth, picks, beat).is_at_least(exact(group.length))
-      and not length_from_picks(cloth, picks - 1, beat).is_at_least(exact(group.length))
+  // This is worked out once, since the numbers may be long and the groups many.
+  per_washed_unit = cloth.picks_per_unit().value.over(cloth.warp.kept())
+  var runs = List<Run>()
+  for at, group in cloth.pieces.groups {
+    invariant runs.size == at
+    invariant every done, run in runs {
+      run.count == cloth.pieces.groups[done].count
+        and is_woven_for(cloth, span_of(run.each), cloth.pieces.groups[done].length)
+    }
+
+    runs.push(Run { count: group.count, each: woven_for(cloth, group.length, per_washed_unit) })
   }
 
-  per_unit = cloth.picks_per_unit()
-  per_washed_unit = per_unit.value.over(cloth.warp.kept())
-
-  // A fringe has no weft to bend around, so it only shrinks.
-  fringe = cloth.fringe.over(cloth.warp.shrinkage.kept())
   Layout {
-    sample: woven(cloth.sample.times(per_unit.value), per_unit),
-    fringe: Stretch { picks: Nat.zero(), hundredths: fringe.hundredths() },
-    hem: woven(cloth.hem.times(per_washed_unit), per_unit),
-    runs: cloth.pieces.groups.map(group => Run {
-      count: group.count,
-      each: woven(group.length.times(per_washed_unit), per_unit),
-    }),
+    sample: sample_for(cloth),
+    fringe: fringe_for(cloth),
+    hem: woven_for(cloth, cloth.hem, per_washed_unit),
+    runs,
   }
 }
 
-// Rounds up to whole picks, and gives them all of the warp that they fill.
-fn woven(picks_needed: Fraction, per_unit: Density) -> Stretch {
+// A piece or a hem, given the picks that it takes to finish one inch or cm.
+fn woven_for(cloth: Cloth, wanted: Fraction, per_washed_unit: Fraction) -> Stretch {
+  proved require exact(per_washed_unit)
+    == exact(cloth.picks_per_unit().value).over(left_by(cloth.warp))
+  claim is_woven_for(cloth, span_of(result), wanted)
+
+  picks_needed = wanted.times(per_washed_unit)
   picks = picks_needed.ceiling()
+  proof picks_reach(cloth, exact(wanted), exact(picks_needed), picks.value())
+  proof picks_reach(cloth, exact(wanted), exact(picks_needed), picks.value() - 1)
+  filled_by(picks, cloth.picks_per_unit())
+}
+
+fn sample_for(cloth: Cloth) -> Stretch {
+  claim is_sample_for(cloth, span_of(result))
+
+  per_unit = cloth.picks_per_unit()
+  picks = cloth.sample.times(per_unit.value).ceiling()
+  proof factor_changes_sides(whole(picks.value()), exact(cloth.sample), exact(per_unit.value))
+  proof factor_changes_sides(whole(picks.value() - 1), exact(cloth.sample), exact(per_unit.value))
+  filled_by(picks, per_unit)
+}
+
+// A fringe has no weft to bend around, so it only shrinks.
+fn fringe_for(cloth: Cloth) -> Stretch {
+  claim is_fringe_for(cloth, span_of(result))
+
+  on_loom = cloth.fringe.over(cloth.warp.shrinkage.kept())
+  Stretch { picks: Nat.zero(), hundredths: on_loom.hundredths() }
+}
+
+fn filled_by(picks: Nat, per_unit: Density) -> Stretch {
+  claim result.picks == picks and span_of(result).is_filled(exact(per_unit.value))
+
   Stretch { picks, hundredths: Fraction.whole(picks).over(per_unit.value).hundredths() }
 }
 
 // Adds up every part, as often as it occurs.
 fn Layout.total(self) -> Stretch {
+  spec batches = figures_of(self).batches
+
+  claim result.hundredths.value() == figures_of(self).hundredths()
+  claim if @fringe.picks.is_zero() { result.picks.value() == figures_of(self).picks() }
+
   both_ends = @fringe.plus(@hem).times(2)
   var total = @sample
-  for run in @runs {
+  for at, run in @runs {
+    invariant total.hundredths.value()
+      == @sample.hundredths.value()
+        + pieces_in(batches[..at]) * both_ends.hundredths.value()
+        + hundredths_in(batches[..at])
+    invariant total.picks.value()
+      == @sample.picks.value()
+        + pieces_in(batches[..at]) * both_ends.picks.value()
+        + picks_in(batches[..at])
+
     total = total.plus(run.each.plus(both_ends).times(run.count))
   }
 

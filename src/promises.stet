@@ -6,7 +6,7 @@ import ./plan {
   Cloth, Plan, Warp, after, length_from_end, length_from_picks, length_wanted, plan_for,
   washed_width,
 }
-import ./ratio { Ratio, exact, whole }
+import ./ratio { Ratio, exact, factor_changes_sides, order_carries, times_keeps_order, whole }
 import ./reading {
   beside, count_in, density_in, length_in, says_balanced, without_balanced_remark, yard_or_meter,
   yarn_in,

@@ -1,6 +1,8 @@
 // Schoolbook fractions, in which the claims are written. They share no arithmetic with the code.
 import ./fraction { Fraction }
 
+part proofs/ratio
+
 // Comparisons cross-multiply, which is only right if `bottom` is above 0.
 pub spec data Ratio { top: Int, bottom: Int } where bottom > 0
 

@@ -32,4 +32,9 @@ proof fn picks_reach(cloth: Cloth, wanted: Ratio, needed: Ratio, picks: Int) {
 
   claim length_from_picks(cloth, picks, per_unit).is_at_least(wanted)
     == whole(picks).is_at_least(needed)
+
+  // A pick finishes at the inverse of the picks per washed unit.
+  per_washed_unit = per_unit.over(left_by(cloth.warp))
+  prove length_from_picks(cloth, picks, per_unit) == whole(picks).over(per_washed_unit)
+  factor_changes_sides(whole(picks), wanted, per_washed_unit)
 }

@@ -1,22 +1,6 @@
 // The lemmas behind the promises: more yarn never gives less cloth.
 part of promises
 
-proof fn order_carries(a: Ratio, b: Ratio, c: Ratio) {
-  require a.is_at_least(b), b.is_at_least(c)
-  claim a.is_at_least(c)
-}
-
-proof fn times_keeps_order(a: Ratio, b: Ratio, factor: Ratio) {
-  require a.is_at_least(b), factor.top >= 0
-  claim a.times(factor).is_at_least(b.times(factor))
-}
-
-proof fn factor_changes_sides(a: Ratio, b: Ratio, factor: Ratio) {
-  require factor.top > 0
-  claim a.times(factor).is_at_least(b) == a.is_at_least(b.over(factor))
-  claim a.over(factor).is_at_least(b) == a.is_at_least(b.times(factor))
-}
-
 proof fn some_ends_are_needed(cloth: Cloth, ends: Int) {
   require ends >= 0, washed_width(cloth, ends).is_at_least(exact(cloth.width))
   claim ends > 0

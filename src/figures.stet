@@ -1,0 +1,106 @@
+// The figures that say what to weave, and what they have to be, for claims about both the plan and
+// the report.
+import ./fraction { Fraction }
+import ./pieces { Group }
+import ./plan { Cloth, Layout, Stretch, length_from_picks }
+import ./ratio { Ratio, exact, whole }
+
+// One part's picks, and its length on the loom.
+pub spec data Span { picks: Int, hundredths: Int }
+
+pub spec data Batch { count: Int, each: Span }
+pub spec data Figures { sample: Span, fringe: Span, hem: Span, batches: List<Batch> }
+
+pub spec fn Span.length(self) -> Ratio { Ratio { top: @hundredths, bottom: 100 } }
+
+pub spec fn span_of(stretch: Stretch) -> Span {
+  Span { picks: stretch.picks.value(), hundredths: stretch.hundredths.value() }
+}
+
+pub spec fn figures_of(layout: Layout) -> Figures {
+  Figures {
+    sample: span_of(layout.sample),
+    fringe: span_of(layout.fringe),
+    hem: span_of(layout.hem),
+    batches: layout.runs.map(run => Batch { count: run.count, each: span_of(run.each) }),
+  }
+}
+
+pub spec fn pieces_in(batches: [Batch]) -> Int { batches.sum(batch => batch.count) }
+
+// The picks of the sample, and of every piece and both of its hems.
+pub spec fn Figures.picks(self) -> Int {
+  @sample.picks + 2 * pieces_in(@batches) * @hem.picks + picks_in(@batches)
+}
+
+// The length of all of the fringes, of which each piece has two.
+pub spec fn Figures.fringe_hundredths(self) -> Int { 2 * pieces_in(@batches) * @fringe.hundredths }
+
+// The length of every part, as often as it occurs.
+pub spec fn Figures.hundredths(self) -> Int {
+  @sample.hundredths
+    + @fringe_hundredths()
+    + 2 * pieces_in(@batches) * @hem.hundredths
+    + hundredths_in(@batches)
+}
+
+pub spec fn picks_in(batches: [Batch]) -> Int {
+  batches.sum(batch => batch.count * batch.each.picks)
+}
+
+pub spec fn hundredths_in(batches: [Batch]) -> Int {
+  batches.sum(batch => batch.count * batch.each.hundredths)
+}
+
+// The finished length of a fringe that's this long on the loom.
+pub spec fn washed_fringe(cloth: Cloth, hundredths: Int) -> Ratio {
+  Ratio { top: hundredths, bottom: 100 }.times(whole(1).minus(exact(cloth.warp.shrinkage.share)))
+}
+
+// The length is the warp that the picks fill, rounded up to a hundredth.
+pub spec fn Span.is_filled(self, per_unit: Ratio) -> Bool {
+  require per_unit.top > 0
+
+  filled = whole(@picks).over(per_unit)
+  @picks >= 0
+    and @length().is_at_least(filled)
+    and not Ratio { top: @hundredths - 1, bottom: 100 }.is_at_least(filled)
+}
+
+// A piece or a hem has the fewest picks that give its length after both losses.
+pub spec fn is_woven_for(cloth: Cloth, span: Span, wanted: Fraction) -> Bool {
+  per_unit = exact(cloth.picks_per_unit().value)
+  span.is_filled(per_unit)
+    and length_from_picks(cloth, span.picks, per_unit).is_at_least(exact(wanted))
+    and not length_from_picks(cloth, span.picks - 1, per_unit).is_at_least(exact(wanted))
+}
+
+// The sample has the fewest picks that reach its length on the loom.
+pub spec fn is_sample_for(cloth: Cloth, span: Span) -> Bool {
+  per_unit = exact(cloth.picks_per_unit().value)
+  span.is_filled(per_unit)
+    and whole(span.picks).over(per_unit).is_at_least(exact(cloth.sample))
+    and not whole(span.picks - 1).over(per_unit).is_at_least(exact(cloth.sample))
+}
+
+// A fringe has no picks, and the fewest hundredths that give its length after shrinkage.
+pub spec fn is_fringe_for(cloth: Cloth, span: Span) -> Bool {
+  span.picks == 0
+    and span.hundredths >= 0
+    and washed_fringe(cloth, span.hundredths).is_at_least(exact(cloth.fringe))
+    and not washed_fringe(cloth, span.hundredths - 1).is_at_least(exact(cloth.fringe))
+}
+
+// There's a batch for each group, in the same order.
+pub spec fn are_batches_for(cloth: Cloth, batches: [Batch], groups: [Group]) -> Bool {
+  batches.size == groups.size and every at, group in groups {
+    batches[at].count == group.count and is_woven_for(cloth, batches[at].each, group.length)
+  }
+}
+
+pub spec fn Figures.are_for(self, cloth: Cloth) -> Bool {
+  is_sample_for(cloth, @sample)
+    and is_fringe_for(cloth, @fringe)
+    and is_woven_for(cloth, @hem, cloth.hem)
+    and are_batches_for(cloth, @batches, cloth.pieces.groups)
+}
