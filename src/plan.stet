@@ -44,6 +44,8 @@ pub data Stretch { picks: Nat, hundredths: Nat }
 
 pub fn Stretch.length(self) -> Fraction { Fraction.of_hundredths(@hundredths) }
 
+pub fn Stretch.is_empty(self) -> Bool { @picks.is_zero() and @hundredths.is_zero() }
+
 fn Stretch.plus(self, other: Stretch) -> Stretch {
   Stretch { picks: @picks.add(other.picks), hundredths: @hundredths.add(other.hundredths) }
 }

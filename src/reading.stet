@@ -1,5 +1,6 @@
 // How the weaver reads the report, for its claims. The units are spelled out again here, so that a
 // slip in Unit's table can't pass.
+import ./figures { Batch, Figures, Span, pieces_in }
 import ./numerals { decimal_value, whole_value }
 import ./ratio { Ratio, whole }
 import ./report { Unit }
@@ -65,4 +66,63 @@ pub spec fn is_rounded_up(figure: Ratio?, amount: Ratio) -> Bool {
     and shown.is_at_least(amount)
     and not shown.minus(Ratio { top: 1, bottom: 100 }).is_at_least(amount)
     and (amount.bottom != 100 or shown.equals(amount))
+}
+
+// What to weave, from the rows that follow the second blank line.
+pub spec fn figures_in(rows: [List<Text>], unit: Unit) -> Figures? {
+  if rows.size < 9 { none } else { loom_figures_in(rows[9..], unit) }
+}
+
+// Every row has to be read. A sample, a fringe or a hem that has no row is taken to be none.
+pub spec fn loom_figures_in(rows: [List<Text>], unit: Unit) -> Figures? {
+  nothing = Span { picks: 0, hundredths: 0 }
+  (sample, after_sample) = first_if(rows, "Sample")
+  (fringe, after_fringe) = first_if(after_sample, "Each fringe")
+  (hem, pieces) = first_if(after_fringe, "Each hem")
+  Figures {
+    sample: if sample is some(cell) { try woven_in(cell, unit) } else { nothing },
+    fringe: if fringe is some(cell) { try unwoven_in(cell, unit) } else { nothing },
+    hem: if hem is some(cell) { try woven_in(cell, unit) } else { nothing },
+    batches: try batches_in(pieces, unit),
+  }
+}
+
+// The text beside the first row's label if it's this one, and the rows that are left to read.
+spec fn first_if(rows: [List<Text>], label: [u8]) -> ([u8]?, [List<Text>]) {
+  if rows.first() is some([first, cell]) and first == label {
+    (cell, rows[1..])
+  } else {
+    (none, rows)
+  }
+}
+
+// Reads a batch from each row.
+pub spec fn batches_in(rows: [List<Text>], unit: Unit) -> List<Batch>? {
+  last = rows.last() else return []
+  [label, cell] = last else return none
+  earlier = try batches_in(rows[..rows.size - 1], unit)
+  earlier
+    + [Batch { count: try pieces_named(label, pieces_in(earlier)), each: try woven_in(cell, unit) }]
+}
+
+// How many pieces "Piece 5" or "Pieces 1-4" names. Their numbers have to follow those before.
+pub spec fn pieces_named(label: [u8], before: Int) -> Int? {
+  (noun, after_noun) = label.cut(' ')
+  (first, last) = (try after_noun).cut('-')
+  if whole_value(first) != before + 1 { return none }
+  if noun == "Piece" and last is none { return 1 }
+  if noun == "Pieces" { (try whole_value(try last)) - before } else { none }
+}
+
+// The length and the picks of "33.84 in (812 picks) each".
+pub spec fn woven_in(cell: [u8], unit: Unit) -> Span? {
+  (length, remark) = cell.cut('(')
+  Span { ..try unwoven_in(try length.strip_suffix(" "), unit), picks: try count_in(try remark) }
+}
+
+// The length of "2.18 in", which has to be in whole hundredths.
+pub spec fn unwoven_in(cell: [u8], unit: Unit) -> Span? {
+  length = try length_in(cell, unit)
+  span = Span { picks: 0, hundredths: length.top * 100 / length.bottom }
+  if span.length().equals(length) { span } else { none }
 }

@@ -2,14 +2,16 @@
 import big { Nat }
 import unicode
 import ./density { Density }
+import ./figures { figures_of, pieces_in, span_of }
 import ./fraction { Fraction }
 import ./numerals { decimal_value }
 import ./pieces { PieceCount }
 import ./plan { Cloth, Layout, Plan, Stretch }
 import ./ratio { Ratio, exact }
 import ./reading {
-  beside, count_in, density_in, is_rounded_up, length_in, says_balanced, without_balanced_remark,
-  yard_or_meter, yarn_in,
+  batches_in, figures_in, loom_figures_in, pieces_named, unwoven_in, woven_in, beside, count_in,
+  density_in, is_rounded_up, length_in, says_balanced, without_balanced_remark, yard_or_meter,
+  yarn_in,
 }
 
 type Scale = u64 where it > 0
@@ -48,6 +50,11 @@ pub fn rows(cloth: Cloth, plan: Plan, unit: Unit) -> List<List<Text>> {
   claim density_in(beside(result, 7, "Weft picks"), unit)
     == some((cloth.given_picks else cloth.sett).spelling.bytes)
 
+  // The last rows give every part's length and picks, and how many pieces each row is for.
+  claim if plan.layout.fringe.picks.is_zero() {
+    figures_in(result, unit) == figures_of(plan.layout)
+  }
+
   threading = plan.threading
   repeats = if threading.repeats == Nat.from_u64(1) { "repeat" } else { "repeats" }
   summary: List<List<Text>> = [
@@ -64,23 +71,34 @@ pub fn rows(cloth: Cloth, plan: Plan, unit: Unit) -> List<List<Text>> {
     ["Weft picks", unit.picks(plan.weft.picks, cloth.picks_per_unit())],
     [],
   ]
-  summary + unit.shared_rows(cloth, plan.layout) + unit.piece_rows(cloth, plan.layout)
+  summary + unit.loom_rows(plan.layout)
 }
 
-// The rows that aren't about one group. A part that's 0 is left out.
-fn Unit.shared_rows(self, cloth: Cloth, layout: Layout) -> List<List<Text>> {
+// Says what to weave. A sample, a fringe or a hem that's 0 is left out.
+fn Unit.loom_rows(self, layout: Layout) -> List<List<Text>> {
+  claim if layout.fringe.picks.is_zero() { loom_figures_in(result, self) == figures_of(layout) }
+
   var found = List<List<Text>>()
-  if not cloth.sample.is_zero() { found.push(["Sample", @woven(layout.sample)]) }
-  if not cloth.fringe.is_zero() { found.push(["Each fringe", @length(layout.fringe.length())]) }
-  if not cloth.hem.is_zero() { found.push(["Each hem", @woven(layout.hem)]) }
-  found
+  if not layout.sample.is_empty() { found.push(["Sample", @woven(layout.sample)]) }
+  if not layout.fringe.is_empty() { found.push(["Each fringe", @unwoven(layout.fringe)]) }
+  if not layout.hem.is_empty() { found.push(["Each hem", @woven(layout.hem)]) }
+  found + @piece_rows(layout)
 }
 
 // Gives each group a row. The pieces are numbered from 1, in weaving order.
-fn Unit.piece_rows(self, cloth: Cloth, layout: Layout) -> List<List<Text>> {
-  hems = if cloth.hem.is_zero() { "" } else { ", plus hems" }
+fn Unit.piece_rows(self, layout: Layout) -> List<List<Text>> {
+  spec batches = figures_of(layout).batches
+
+  claim batches_in(result, self) == batches
+  claim every row in result { row.size == 2 and row[0].starts_with("P") }
+
+  hems = if layout.hem.is_empty() { "" } else { ", plus hems" }
   var found = List<List<Text>>(), before = 0
-  for run in layout.runs {
+  for at, run in layout.runs {
+    invariant before == pieces_in(batches[..at]) and 0 <= before <= 1000 * at
+    invariant batches_in(found, self) == batches[..at]
+    invariant every row in found { row.size == 2 and row[0].starts_with("P") }
+
     each = if run.count > 1 { " each" } else { "" }
     found.push([pieces_label(before, run.count), @woven(run.each, "{each}{hems}")])
     before += run.count
@@ -89,7 +107,9 @@ fn Unit.piece_rows(self, cloth: Cloth, layout: Layout) -> List<List<Text>> {
   found
 }
 
-fn pieces_label(before: Size, count: PieceCount) -> Text {
+fn pieces_label(before: Int, count: PieceCount) -> Text {
+  claim if before >= 0 { pieces_named(result, before) == count }
+
   if count == 1 { "Piece {before + 1}" } else { "Pieces {before + 1}-{before + count}" }
 }
 
@@ -107,8 +127,17 @@ fn Unit.picks(self, count: Nat, per_unit: Density) -> Text {
 }
 
 fn Unit.woven(self, stretch: Stretch, remark: Str = "") -> Text {
+  claim woven_in(result, self) == span_of(stretch)
+
   noun = if stretch.picks == Nat.from_u64(1) { "pick" } else { "picks" }
-  "{@length(stretch.length())} ({stretch.picks.decimal()} {noun}){remark}"
+  "{@unwoven(stretch)} ({stretch.picks.decimal()} {noun}){remark}"
+}
+
+fn Unit.unwoven(self, stretch: Stretch) -> Text {
+  claim unwoven_in(result, self) is some(shown) and shown.hundredths == stretch.hundredths.value()
+  claim not result.has('(')
+
+  @length(stretch.length())
 }
 
 spec fn shows_length(cell: [u8], length: Fraction, unit: Unit) -> Bool {
