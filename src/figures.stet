@@ -2,8 +2,10 @@
 // the report.
 import ./fraction { Fraction }
 import ./pieces { Group }
-import ./plan { Cloth, Layout, Stretch, length_from_picks }
-import ./ratio { Ratio, exact, whole }
+import ./plan { Cloth, Layout, Stretch, length_from_picks, length_of_groups, length_wanted }
+import ./ratio { Ratio, exact, order_carries, plus_keeps_order, times_keeps_order, whole }
+
+part proofs/figures
 
 // One part's picks, and its length on the loom.
 pub spec data Span { picks: Int, hundredths: Int }
@@ -42,6 +44,16 @@ pub spec fn Figures.hundredths(self) -> Int {
     + @fringe_hundredths()
     + 2 * pieces_in(@batches) * @hem.hundredths
     + hundredths_in(@batches)
+}
+
+// The warp that all of the parts take up, for a weaver who measures them.
+pub spec fn Figures.length(self) -> Ratio { Ratio { top: @hundredths(), bottom: 100 } }
+
+// The same, for one who counts picks and only measures the fringes.
+pub spec fn Figures.length_by_picks(self, per_unit: Ratio) -> Ratio {
+  require per_unit.top > 0
+
+  whole(@picks()).over(per_unit).plus(Ratio { top: @fringe_hundredths(), bottom: 100 })
 }
 
 pub spec fn picks_in(batches: [Batch]) -> Int {

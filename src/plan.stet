@@ -75,7 +75,9 @@ pub spec fn length_wanted(cloth: Cloth) -> Ratio {
   length_of_groups(cloth.pieces.groups, exact(cloth.hem))
 }
 
-spec fn length_of_groups(groups: [Group], hem: Ratio) -> Ratio {
+pub spec fn length_of_groups(groups: [Group], hem: Ratio) -> Ratio {
+  claim if hem.top >= 0 { result.top >= 0 }
+
   last = groups.last() else return whole(0)
   hemmed = exact(last.length).plus(hem.times(whole(2)))
   length_of_groups(groups[..groups.size - 1], hem).plus(hemmed.times(whole(last.count)))

@@ -1,10 +1,12 @@
 // What happens to a weaver who goes by the printed report. These claims look only at the cloth that
-// was asked for and at the report's text, and at none of the plan's own figures.
+// was asked for and at the report's text, and at none of the plan's own figures. The full length is
+// that of every piece and hem together.
 import ./density { Density }
+import ./figures { figures_of, picks_fit, picks_give_it_all }
 import ./numerals { number_value }
 import ./plan {
-  Cloth, Plan, Warp, after, length_from_end, length_from_picks, length_wanted, plan_for,
-  washed_width,
+  Cloth, Plan, Warp, after, length_from_end, length_from_picks, length_wanted, losses_never_add,
+  plan_for, washed_width,
 }
 import ./ratio { Ratio, exact, factor_changes_sides, order_carries, times_keeps_order, whole }
 import ./reading {
@@ -37,20 +39,25 @@ pub proof fn warp_lasts(cloth: Cloth, unit: Unit) {
       .is_at_least(length_wanted(cloth))
 
   plan = plan_for(cloth)
+  plan_gives_it_all(cloth)
   some_ends_are_needed(cloth, plan.threading.ends.value())
   if yarn_in(beside(printed, 1, "Warp yarn"), unit) is some(yarn) {
     warp_will_do(cloth, plan.threading.ends.value(), plan.warp, yarn, scale)
   }
 }
 
-// An end that's cut to the printed length gives the full length.
+// An end that's cut to the printed length gives the full length. Whatever the losses are, it's no
+// shorter than the finished cloth and the waste together.
 pub proof fn ends_are_long_enough(cloth: Cloth, unit: Unit) {
   spec printed = rows(cloth, plan_for(cloth), unit)
   claim length_in(beside(printed, 6, "Length of an end"), unit) is some(end_length)
     and length_from_end(cloth, end_length).is_at_least(length_wanted(cloth))
+    and end_length.minus(exact(cloth.waste)).is_at_least(length_wanted(cloth))
 
+  plan_gives_it_all(cloth)
   if length_in(beside(printed, 6, "Length of an end"), unit) is some(end_length) {
     longer_end_will_do(cloth, end_length, exact(plan_for(cloth).warp.end_length))
+    losses_never_add(cloth.warp, end_length.minus(exact(cloth.waste)), length_wanted(cloth))
   }
 }
 
@@ -78,9 +85,10 @@ pub proof fn cloth_is_long_enough(cloth: Cloth, unit: Unit) {
     and per_unit.top > 0
     and length_from_picks(cloth, picks, per_unit).is_at_least(length_wanted(cloth))
 
+  plan_gives_it_all(cloth)
   spelling_has_its_value(cloth.picks_per_unit())
   if number_value(cloth.picks_per_unit().spelling) is some(per_unit) {
-    same_beat_will_do(cloth, plan_for(cloth).weft.picks.value(), per_unit)
+    same_beat_will_do(cloth, plan_for(cloth).weft.picks.value(), per_unit, length_wanted(cloth))
   }
 }
 
@@ -97,6 +105,7 @@ pub proof fn weft_lasts(cloth: Cloth, unit: Unit) {
     and yarn_in(total, unit) is some(yarn)
     and yarn.times(scale).is_at_least(whole(ends).over(exact(cloth.sett.value)).times(whole(picks)))
 
+  plan_gives_it_all(cloth)
   if yarn_in(total, unit) is some(yarn) { weft_will_do(cloth, plan_for(cloth), yarn, scale) }
 }
 

@@ -46,6 +46,9 @@ pub fn rows(cloth: Cloth, plan: Plan, unit: Unit) -> List<List<Text>> {
   claim shows_length(beside(result, 6, "Length of an end"), plan.warp.end_length, unit)
   claim count_in(beside(result, 7, "Weft picks")) == plan.weft.picks.value()
 
+  // The weft total is a guess just when no picks were given.
+  claim says_balanced(weft_cell) == (cloth.given_picks is none)
+
   // The picks per unit, or else the sett, are just as the weaver wrote them.
   claim density_in(beside(result, 7, "Weft picks"), unit)
     == some((cloth.given_picks else cloth.sett).spelling.bytes)

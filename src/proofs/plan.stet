@@ -2,8 +2,8 @@
 part of plan
 
 // What reaches a size after its losses had reached it before them.
-proof fn losses_never_add(losses: Losses, length: Ratio, wanted: Ratio) {
-  require wanted.top > 0
+pub proof fn losses_never_add(losses: Losses, length: Ratio, wanted: Ratio) {
+  require wanted.top >= 0
   require after(losses, length).is_at_least(wanted)
   claim length.is_at_least(wanted)
 

@@ -6,9 +6,9 @@ proof fn some_ends_are_needed(cloth: Cloth, ends: Int) {
   claim ends > 0
 }
 
-proof fn longer_weave_will_do(cloth: Cloth, longer: Ratio, length: Ratio) {
-  require longer.is_at_least(length), after(cloth.warp, length).is_at_least(length_wanted(cloth))
-  claim after(cloth.warp, longer).is_at_least(length_wanted(cloth))
+proof fn longer_weave_will_do(cloth: Cloth, longer: Ratio, length: Ratio, wanted: Ratio) {
+  require longer.is_at_least(length), after(cloth.warp, length).is_at_least(wanted)
+  claim after(cloth.warp, longer).is_at_least(wanted)
 
   woven = whole(1).minus(exact(cloth.warp.take_up.share))
   washed = whole(1).minus(exact(cloth.warp.shrinkage.share))
@@ -18,13 +18,36 @@ proof fn longer_weave_will_do(cloth: Cloth, longer: Ratio, length: Ratio) {
   times_keeps_order(longer.times(woven), length.times(woven), washed)
 }
 
+proof fn room_is_left(end: Ratio, used: Ratio, waste: Ratio) {
+  require end.is_at_least(used.plus(waste))
+  claim end.minus(waste).is_at_least(used)
+}
+
+proof fn plan_gives_it_all(cloth: Cloth) {
+  spec plan = plan_for(cloth)
+  spec per_unit = exact(cloth.picks_per_unit().value)
+  spec end = exact(plan.warp.end_length)
+
+  claim length_from_picks(cloth, plan.weft.picks.value(), per_unit)
+    .is_at_least(length_wanted(cloth))
+  claim length_from_end(cloth, end).is_at_least(length_wanted(cloth))
+
+  figures = figures_of(plan.layout)
+  woven = whole(figures.picks()).over(per_unit)
+  picks_give_it_all(cloth, figures)
+  picks_fit(cloth, figures)
+  room_is_left(end, figures.length(), exact(cloth.waste))
+  order_carries(end.minus(exact(cloth.waste)), figures.length(), woven)
+  longer_weave_will_do(cloth, end.minus(exact(cloth.waste)), woven, length_wanted(cloth))
+}
+
 proof fn longer_end_will_do(cloth: Cloth, longer: Ratio, end_length: Ratio) {
   require longer.is_at_least(end_length)
   require length_from_end(cloth, end_length).is_at_least(length_wanted(cloth))
   claim length_from_end(cloth, longer).is_at_least(length_wanted(cloth))
 
   waste = exact(cloth.waste)
-  longer_weave_will_do(cloth, longer.minus(waste), end_length.minus(waste))
+  longer_weave_will_do(cloth, longer.minus(waste), end_length.minus(waste), length_wanted(cloth))
 }
 
 proof fn spelling_has_its_value(density: Density) {
@@ -33,15 +56,15 @@ proof fn spelling_has_its_value(density: Density) {
     and exact(density.value).equals(meant)
 }
 
-proof fn same_beat_will_do(cloth: Cloth, picks: Int, per_unit: Ratio) {
+proof fn same_beat_will_do(cloth: Cloth, picks: Int, per_unit: Ratio, wanted: Ratio) {
   spec planned = exact(cloth.picks_per_unit().value)
 
   require per_unit.top > 0, planned.equals(per_unit)
-  require length_from_picks(cloth, picks, planned).is_at_least(length_wanted(cloth))
+  require length_from_picks(cloth, picks, planned).is_at_least(wanted)
 
-  claim length_from_picks(cloth, picks, per_unit).is_at_least(length_wanted(cloth))
+  claim length_from_picks(cloth, picks, per_unit).is_at_least(wanted)
 
-  longer_weave_will_do(cloth, whole(picks).over(per_unit), whole(picks).over(planned))
+  longer_weave_will_do(cloth, whole(picks).over(per_unit), whole(picks).over(planned), wanted)
 }
 
 proof fn warp_will_do(cloth: Cloth, ends: Int, warp: Warp, yarn: Ratio, scale: Ratio) {

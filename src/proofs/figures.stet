@@ -1,0 +1,164 @@
+// The lemmas that carry what's true of each part over to the totals.
+part of figures
+
+// This many hundredths have room for this many picks.
+spec fn has_room(hundredths: Int, picks: Int, per_unit: Ratio) -> Bool {
+  picks >= 0 and hundredths * per_unit.top >= 100 * picks * per_unit.bottom
+}
+
+proof fn room_adds(hundredths: Int, picks: Int, count: Int, each: Span, per_unit: Ratio) {
+  require per_unit.top > 0,
+    count >= 0,
+    each.is_filled(per_unit),
+    has_room(hundredths, picks, per_unit)
+  claim has_room(hundredths + count * each.hundredths, picks + count * each.picks, per_unit)
+}
+
+proof fn batches_have_room(cloth: Cloth, batches: [Batch], groups: [Group]) {
+  spec per_unit = exact(cloth.picks_per_unit().value)
+
+  require are_batches_for(cloth, batches, groups)
+  decreases batches.size
+
+  claim pieces_in(batches) >= 0 and has_room(hundredths_in(batches), picks_in(batches), per_unit)
+
+  if batches.last() is some(last) {
+    earlier = batches[..batches.size - 1]
+    batches_have_room(cloth, earlier, groups[..earlier.size])
+    room_adds(hundredths_in(earlier), picks_in(earlier), last.count, last.each, per_unit)
+  }
+}
+
+// Counting picks never takes more warp than measuring does.
+pub proof fn picks_fit(cloth: Cloth, figures: Figures) {
+  spec per_unit = exact(cloth.picks_per_unit().value)
+
+  require figures.are_for(cloth)
+
+  claim figures.picks() >= 0
+  claim figures.length().is_at_least(figures.length_by_picks(per_unit))
+  claim figures.length().is_at_least(whole(figures.picks()).over(per_unit))
+
+  batches = figures.batches
+  hems = 2 * pieces_in(batches)
+  batches_have_room(cloth, batches, cloth.pieces.groups)
+  room_adds(hundredths_in(batches), picks_in(batches), hems, figures.hem, per_unit)
+  room_adds(
+    hundredths_in(batches) + hems * figures.hem.hundredths,
+    picks_in(batches) + hems * figures.hem.picks,
+    1,
+    figures.sample,
+    per_unit,
+  )
+  prove has_room(figures.hundredths() - figures.fringe_hundredths(), figures.picks(), per_unit)
+  prove figures.fringe_hundredths() >= 0
+}
+
+// This many picks finish at least this long.
+spec fn gives(cloth: Cloth, picks: Int, length: Ratio) -> Bool {
+  length_from_picks(cloth, picks, exact(cloth.picks_per_unit().value)).is_at_least(length)
+}
+
+proof fn lengths_add(
+  cloth: Cloth,
+  picks: Int,
+  length: Ratio,
+  count: Int,
+  each_picks: Int,
+  each_length: Ratio,
+) {
+  require count >= 0, gives(cloth, picks, length), gives(cloth, each_picks, each_length)
+  claim gives(cloth, picks + count * each_picks, length.plus(each_length.times(whole(count))))
+
+  one = length_from_picks(cloth, 1, exact(cloth.picks_per_unit().value))
+  picks_scale(cloth, picks)
+  picks_scale(cloth, each_picks)
+  picks_scale(cloth, picks + count * each_picks)
+  steps_add(one, picks, length, count, each_picks, each_length)
+}
+
+proof fn picks_scale(cloth: Cloth, picks: Int) {
+  spec per_unit = exact(cloth.picks_per_unit().value)
+  claim length_from_picks(cloth, picks, per_unit)
+    == length_from_picks(cloth, 1, per_unit).times(whole(picks))
+}
+
+proof fn steps_add(
+  step: Ratio,
+  steps: Int,
+  length: Ratio,
+  count: Int,
+  each_steps: Int,
+  each_length: Ratio,
+) {
+  require count >= 0, step.times(whole(steps)).is_at_least(length)
+  require step.times(whole(each_steps)).is_at_least(each_length)
+  claim step.times(whole(steps + count * each_steps))
+    .is_at_least(length.plus(each_length.times(whole(count))))
+
+  more = step.times(whole(each_steps)).times(whole(count))
+  more_length = each_length.times(whole(count))
+  times_keeps_order(step.times(whole(each_steps)), each_length, whole(count))
+  plus_keeps_order(step.times(whole(steps)), length, more, more_length)
+  order_carries(
+    step.times(whole(steps + count * each_steps)),
+    step.times(whole(steps)).plus(more),
+    length.plus(more_length),
+  )
+}
+
+proof fn batches_give_their_length(
+  cloth: Cloth,
+  batches: [Batch],
+  groups: [Group],
+  hem_picks: Int,
+) {
+  spec hem = exact(cloth.hem)
+
+  require are_batches_for(cloth, batches, groups), gives(cloth, hem_picks, hem)
+  decreases batches.size
+
+  claim gives(
+    cloth,
+    2 * pieces_in(batches) * hem_picks + picks_in(batches),
+    length_of_groups(groups, hem),
+  )
+
+  if batches.last() is some(last) {
+    earlier = batches[..batches.size - 1]
+    length = exact(groups[earlier.size].length)
+    batches_give_their_length(cloth, earlier, groups[..earlier.size], hem_picks)
+    lengths_add(cloth, last.each.picks, length, 2, hem_picks, hem)
+    prove pieces_in(batches) == pieces_in(earlier) + last.count
+    prove picks_in(batches) == picks_in(earlier) + last.count * last.each.picks
+    lengths_add(
+      cloth,
+      2 * pieces_in(earlier) * hem_picks + picks_in(earlier),
+      length_of_groups(groups[..earlier.size], hem),
+      last.count,
+      last.each.picks + 2 * hem_picks,
+      length.plus(hem.times(whole(2))),
+    )
+  }
+}
+
+// All of the picks together give all of the cloth that was asked for.
+pub proof fn picks_give_it_all(cloth: Cloth, figures: Figures) {
+  spec per_unit = exact(cloth.picks_per_unit().value)
+
+  require figures.are_for(cloth)
+
+  claim length_from_picks(cloth, figures.picks(), per_unit).is_at_least(length_wanted(cloth))
+
+  batches_give_their_length(cloth, figures.batches, cloth.pieces.groups, figures.hem.picks)
+  picks_scale(cloth, figures.sample.picks)
+  prove gives(cloth, figures.sample.picks, whole(0))
+  lengths_add(
+    cloth,
+    figures.picks() - figures.sample.picks,
+    length_wanted(cloth),
+    1,
+    figures.sample.picks,
+    whole(0),
+  )
+}
