@@ -2,16 +2,21 @@
 // was asked for and at the report's text, and at none of the plan's own figures. The full length is
 // that of every piece and hem together.
 import ./density { Density }
-import ./figures { figures_of, picks_fit, picks_give_it_all }
+import ./figures {
+  Figures, Span, figures_of, is_woven_for, picks_fit, picks_give_it_all, washed_fringe,
+}
+import ./fraction { Fraction }
 import ./numerals { number_value }
 import ./plan {
   Cloth, Plan, Warp, after, length_from_end, length_from_picks, length_wanted, losses_never_add,
   plan_for, washed_width,
 }
-import ./ratio { Ratio, exact, factor_changes_sides, order_carries, times_keeps_order, whole }
+import ./ratio {
+  Ratio, exact, factor_changes_sides, order_carries, plus_keeps_order, times_keeps_order, whole,
+}
 import ./reading {
-  beside, count_in, density_in, length_in, says_balanced, without_balanced_remark, yard_or_meter,
-  yarn_in,
+  beat_in, beside, count_in, density_in, figures_in, length_in, says_balanced,
+  without_balanced_remark, yard_or_meter, yarn_in,
 }
 import ./report { Unit, rows }
 
@@ -113,4 +118,71 @@ pub proof fn weft_lasts(cloth: Cloth, unit: Unit) {
 pub proof fn guessed_weft_says_so(cloth: Cloth, unit: Unit) {
   spec printed = rows(cloth, plan_for(cloth), unit)
   claim says_balanced(beside(printed, 2, "Weft yarn")) == (cloth.given_picks is none)
+}
+
+// Whether it's measured or its picks are counted, this part washes to at least the length wanted.
+spec fn is_long_enough(cloth: Cloth, part: Span, per_unit: Ratio, wanted: Fraction) -> Bool {
+  require per_unit.top > 0
+
+  after(cloth.warp, part.length()).is_at_least(exact(wanted))
+    and length_from_picks(cloth, part.picks, per_unit).is_at_least(exact(wanted))
+}
+
+// Every piece that was asked for is listed in its place, and no piece, hem or fringe washes short.
+pub proof fn no_part_washes_short(cloth: Cloth, unit: Unit) {
+  spec printed = rows(cloth, plan_for(cloth), unit)
+  claim figures_in(printed, unit) is some(figures)
+    and beat_in(printed, unit) is some(per_unit)
+    and washed_fringe(cloth, figures.fringe.hundredths).is_at_least(exact(cloth.fringe))
+    and is_long_enough(cloth, figures.hem, per_unit, cloth.hem)
+    and figures.batches.size == cloth.pieces.groups.size
+    and every at, group in cloth.pieces.groups {
+      figures.batches[at].count == group.count
+        and is_long_enough(cloth, figures.batches[at].each, per_unit, group.length)
+    }
+
+  report_has_the_plan(cloth, unit)
+  if beat_in(printed, unit) is some(per_unit) {
+    figures = figures_of(plan_for(cloth).layout)
+    part_will_do(cloth, figures.hem, per_unit, cloth.hem)
+    prove every at, group in cloth.pieces.groups {
+      is_long_enough(cloth, figures.batches[at].each, per_unit, group.length)
+    } by {
+      part_will_do(cloth, figures.batches[at].each, per_unit, group.length)
+    }
+  }
+}
+
+// By the printed lengths or by the printed picks, every part and the waste fit on the printed end.
+pub proof fn every_part_fits(cloth: Cloth, unit: Unit) {
+  spec printed = rows(cloth, plan_for(cloth), unit)
+  spec waste = exact(cloth.waste)
+  claim figures_in(printed, unit) is some(figures)
+    and beat_in(printed, unit) is some(per_unit)
+    and length_in(beside(printed, 6, "Length of an end"), unit) is some(end_length)
+    and end_length.is_at_least(figures.length().plus(waste))
+    and end_length.is_at_least(figures.length_by_picks(per_unit).plus(waste))
+
+  report_has_the_plan(cloth, unit)
+  if beat_in(printed, unit) is some(per_unit)
+      and length_in(beside(printed, 6, "Length of an end"), unit) is some(end_length) {
+    plan = plan_for(cloth)
+    end_will_do(cloth, figures_of(plan.layout), per_unit, exact(plan.warp.end_length), end_length)
+  }
+}
+
+// The printed weft picks are those of every piece, hem and sample that's listed, and the printed
+// weft yarn takes each of them across all of the printed ends.
+pub proof fn weft_takes_every_part(cloth: Cloth, unit: Unit) {
+  spec printed = rows(cloth, plan_for(cloth), unit)
+  spec scale = yard_or_meter(unit)
+  spec sett = exact(cloth.sett.value)
+  claim figures_in(printed, unit) is some(figures)
+    and count_in(beside(printed, 7, "Weft picks")) == figures.picks()
+    and count_in(beside(printed, 0, "Warp ends")) is some(ends)
+    and yarn_in(without_balanced_remark(beside(printed, 2, "Weft yarn")), unit) is some(yarn)
+    and yarn.times(scale).is_at_least(whole(ends).over(sett).times(whole(figures.picks())))
+
+  report_has_the_plan(cloth, unit)
+  weft_lasts(cloth, unit)
 }

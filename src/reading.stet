@@ -1,7 +1,7 @@
 // How the weaver reads the report, for its claims. The units are spelled out again here, so that a
 // slip in Unit's table can't pass.
 import ./figures { Batch, Figures, Span, pieces_in }
-import ./numerals { decimal_value, whole_value }
+import ./numerals { decimal_value, number_value, whole_value }
 import ./ratio { Ratio, whole }
 import ./report { Unit }
 
@@ -20,6 +20,14 @@ pub spec fn density_in(cell: [u8], unit: Unit) -> [u8]? {
     :inches => remark.strip_suffix(" per in)")
     :cm => remark.strip_suffix(" per cm)")
   }
+}
+
+// The picks per unit that the report says to beat to.
+pub spec fn beat_in(rows: [List<Text>], unit: Unit) -> Ratio? {
+  claim if result is some(per_unit) { per_unit.top > 0 }
+
+  per_unit = try number_value(try density_in(beside(rows, 7, "Weft picks"), unit))
+  if per_unit.top > 0 { per_unit } else { none }
 }
 
 // The inches or centimeters in a cell.

@@ -119,3 +119,55 @@ proof fn weft_will_do(cloth: Cloth, plan: Plan, yarn: Ratio, scale: Ratio) {
   // So yarn that covers the total takes every pick across all of the ends.
   order_carries(yarn.times(scale), loom_width.times(picks), ends.over(sett).times(picks))
 }
+
+proof fn report_has_the_plan(cloth: Cloth, unit: Unit) {
+  spec plan = plan_for(cloth)
+  spec printed = rows(cloth, plan, unit)
+  spec figures = figures_of(plan.layout)
+
+  claim figures.are_for(cloth) and figures_in(printed, unit) == figures
+  claim plan.weft.picks.value() == figures.picks()
+  claim beat_in(printed, unit) is some(per_unit)
+    and exact(cloth.picks_per_unit().value).equals(per_unit)
+
+  spelling_has_its_value(cloth.picks_per_unit())
+}
+
+proof fn part_will_do(cloth: Cloth, part: Span, per_unit: Ratio, wanted: Fraction) {
+  spec planned = exact(cloth.picks_per_unit().value)
+
+  require per_unit.top > 0, planned.equals(per_unit), is_woven_for(cloth, part, wanted)
+
+  claim is_long_enough(cloth, part, per_unit, wanted)
+
+  same_beat_will_do(cloth, part.picks, per_unit, exact(wanted))
+  longer_weave_will_do(cloth, part.length(), whole(part.picks).over(planned), exact(wanted))
+}
+
+proof fn end_will_do(cloth: Cloth, figures: Figures, per_unit: Ratio, end: Ratio, cut: Ratio) {
+  spec planned = exact(cloth.picks_per_unit().value)
+  spec waste = exact(cloth.waste)
+
+  require per_unit.top > 0, planned.equals(per_unit), figures.are_for(cloth)
+  require cut.is_at_least(end), end.is_at_least(figures.length().plus(waste))
+
+  claim cut.is_at_least(figures.length().plus(waste))
+  claim cut.is_at_least(figures.length_by_picks(per_unit).plus(waste))
+
+  order_carries(cut, end, figures.length().plus(waste))
+
+  // The picks take the same room at the printed picks per unit as at the plan's.
+  picks = whole(figures.picks())
+  fringes = Ratio { top: figures.fringe_hundredths(), bottom: 100 }
+  plus_keeps_order(picks.over(planned), picks.over(per_unit), fringes, fringes)
+
+  // That's no more than the printed lengths take.
+  picks_fit(cloth, figures)
+  order_carries(
+    figures.length(),
+    figures.length_by_picks(planned),
+    figures.length_by_picks(per_unit),
+  )
+  plus_keeps_order(figures.length(), figures.length_by_picks(per_unit), waste, waste)
+  order_carries(cut, figures.length().plus(waste), figures.length_by_picks(per_unit).plus(waste))
+}
