@@ -70,29 +70,36 @@ picks fill. An end is the waste and all of those lengths, each as often as it oc
 **If you go by the report's figures,** for every cloth and in both units (src/promises.stet):
 - The ends make whole repeats, the cloth is at least as wide as you asked, and with one repeat less
   it wouldn't be.
-- The warp yarn is enough to cut every end to the printed length. Such an end gives at least the
-  length that you asked for, after the waste and both losses.
-- The printed picks reach that length, if you beat them to the printed picks per unit.
+- Every piece that you asked for is listed, and numbered in weaving order.
+- No piece, hem or fringe washes shorter than you asked, whether you go by its printed length or
+  beat its printed picks to the printed picks per unit.
+- Either way, all of them, the sample and the waste fit on an end of the printed length. Whatever
+  the losses are, that's never less than the finished pieces, their hems and the waste together.
+- The warp yarn is enough to cut every end to the printed length.
+- The weft picks are those of every piece, hem and sample together.
 - The weft total says that it assumes a balanced weave when, and only when, you gave no picks.
 - With that remark or without it, the weft yarn takes every pick across all of the ends, at the sett
   that you gave.
 
 **The plan is exact** (src/plan.stet):
 - The widths, on the loom and finished, are exactly those of that many ends.
-- An end is the fewest hundredths of an inch or cm that give the length that you asked for, and the
-  warp total is that much for every end. The picks are the fewest that reach the length, and the
-  weft total is that many crossings.
-- The warp is never narrower on the loom than the cloth should be, and no end is shorter than the
-  cloth and the waste together.
+- The sample, a hem and each piece have the fewest picks that reach their length, and the fewest
+  hundredths of an inch or cm that hold those picks. A fringe has no picks, and the fewest
+  hundredths that give it after shrinkage (src/figures.stet).
+- An end is the fewest hundredths that hold every part and the waste, and the warp total is that
+  much for every end. The weft total is one crossing for each pick.
+- The warp is never narrower on the loom than the cloth should be.
 
 **The report says what the plan does** (src/report.stet). Beside their own labels, the ends and the
 picks are the plan's, and the two totals, the two widths and the length of an end are rounded up by
 less than a hundredth of the unit that's shown. That includes converting to yards or meters. The picks
-per unit are the text that was read for them, or else for the sett, character for character.
+per unit are the text that was read for them, or else for the sett, character for character. Each
+part's length and picks are exactly the plan's.
 
 **A number is read at its written value** (src/numerals.stet gives the forms). Every size, density
 or waste in one of those forms is read exactly, and any other text is refused. The same holds for a
-loss, which is also refused at 100% or more.
+loss, which is also refused at 100% or more. The groups of `--length` are read exactly and in order,
+and they're refused if one is miswritten or there are over 1000 pieces (src/pieces.stet).
 
 **Every accepted cloth gets its report** (src/main.stet). No command line crashes the program, and
 reading a number, planning and wording the report always finish. A run that plans a cloth and exits
@@ -102,16 +109,17 @@ with 0 has printed that report and nothing else, and refused options get no repo
 - They leave out running out of memory, or of stack in the `big` library. A script tries the longest
   numbers that a command line can hold.
 - They rely on the claims of Stet's own libraries, such as `big`'s arithmetic.
-- They take the weaving to be as NOTES.md describes, with no yarn for selvedges or hems.
+- They take the weaving to be as NOTES.md describes, with no yarn for selvedges.
 
 ## What's only tested
-- That each option reaches the right part of the cloth, that `--unit` defaults to inches, and how
-  `--repeat` and `--unit` are read.
-- Lining the rows up as a table, and the remark in brackets after the ends.
+- That each option reaches the right part of the cloth, that `--unit` defaults to inches and the
+  hem, fringe and sample to 0, and how `--repeat` and `--unit` are read.
+- Lining the rows up as a table, the remark in brackets after the ends, the words after a part's
+  picks, and leaving out the row of a part that's 0.
 - That the last one counts, if an option is given twice.
 - The help, the messages, and the exit codes for a refusal and for a report that can't be written.
 
 One test covers the first two together: it draws cloths, written in every form, and compares the
 command's whole output with that of a plain model (src/model.tests).
 
-That a size, a density or a repeat is above 0 is checked on every run, as its option is read.
+That the width, a piece's length, a density or a repeat is above 0 is checked on every run, as its option is read.

@@ -359,6 +359,12 @@ test "a hem, a fringe or a sample of 0 is none, and the last one counts" with sc
   with_tool(() => { expect run_scarf(options) == run_scarf() })
 }
 
+test "a second --length replaces the first, and doesn't add pieces" with scenarios {
+  with_tool(() => {
+    expect run_scarf("--length 1000x4 --length 60") == run_scarf()
+  })
+}
+
 test "one pick isn't called picks" with scenarios {
   with_tool(() => {
     expect run_scarf("--length 1/20").stdout.ends_with("\nPiece 1           0.09 in (1 pick)\n")
