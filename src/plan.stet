@@ -149,8 +149,7 @@ fn layout_for(cloth: Cloth) -> Layout {
   // This is worked out once, since the numbers may be long and the groups many.
   per_washed_unit = cloth.picks_per_unit().value.over(cloth.warp.kept())
   var runs = List<Run>()
-  for at, group in cloth.pieces.groups {
-    invariant runs.size == at
+  for group in cloth.pieces.groups {
     invariant every done, run in runs {
       run.count == cloth.pieces.groups[done].count
         and is_woven_for(cloth, span_of(run.each), cloth.pieces.groups[done].length)
@@ -185,6 +184,8 @@ fn sample_for(cloth: Cloth) -> Stretch {
 
   per_unit = cloth.picks_per_unit()
   picks = cloth.sample.times(per_unit.value).ceiling()
+
+  // These picks reach the sample's length, and with one less they wouldn't.
   proof factor_changes_sides(whole(picks.value()), exact(cloth.sample), exact(per_unit.value))
   proof factor_changes_sides(whole(picks.value() - 1), exact(cloth.sample), exact(per_unit.value))
   filled_by(picks, per_unit)

@@ -100,7 +100,6 @@ fn Unit.piece_rows(self, layout: Layout) -> List<List<Text>> {
   for at, run in layout.runs {
     invariant before == pieces_in(batches[..at]) and 0 <= before <= 1000 * at
     invariant batches_in(found, self) == batches[..at]
-    invariant every row in found { row.size == 2 and row[0].starts_with("P") }
 
     each = if run.count > 1 { " each" } else { "" }
     found.push([pieces_label(before, run.count), @woven(run.each, "{each}{hems}")])

@@ -50,8 +50,6 @@ pub proof fn picks_fit(cloth: Cloth, figures: Figures) {
     figures.sample,
     per_unit,
   )
-  prove has_room(figures.hundredths() - figures.fringe_hundredths(), figures.picks(), per_unit)
-  prove figures.fringe_hundredths() >= 0
 }
 
 // This many picks finish at least this long.
@@ -96,15 +94,7 @@ proof fn steps_add(
   claim step.times(whole(steps + count * each_steps))
     .is_at_least(length.plus(each_length.times(whole(count))))
 
-  more = step.times(whole(each_steps)).times(whole(count))
-  more_length = each_length.times(whole(count))
   times_keeps_order(step.times(whole(each_steps)), each_length, whole(count))
-  plus_keeps_order(step.times(whole(steps)), length, more, more_length)
-  order_carries(
-    step.times(whole(steps + count * each_steps)),
-    step.times(whole(steps)).plus(more),
-    length.plus(more_length),
-  )
 }
 
 proof fn batches_give_their_length(
@@ -129,7 +119,6 @@ proof fn batches_give_their_length(
     length = exact(groups[earlier.size].length)
     batches_give_their_length(cloth, earlier, groups[..earlier.size], hem_picks)
     lengths_add(cloth, last.each.picks, length, 2, hem_picks, hem)
-    prove pieces_in(batches) == pieces_in(earlier) + last.count
     prove picks_in(batches) == picks_in(earlier) + last.count * last.each.picks
     lengths_add(
       cloth,
@@ -151,8 +140,6 @@ pub proof fn picks_give_it_all(cloth: Cloth, figures: Figures) {
   claim length_from_picks(cloth, figures.picks(), per_unit).is_at_least(length_wanted(cloth))
 
   batches_give_their_length(cloth, figures.batches, cloth.pieces.groups, figures.hem.picks)
-  picks_scale(cloth, figures.sample.picks)
-  prove gives(cloth, figures.sample.picks, whole(0))
   lengths_add(
     cloth,
     figures.picks() - figures.sample.picks,

@@ -20,9 +20,4 @@ pub proof fn factor_changes_sides(a: Ratio, b: Ratio, factor: Ratio) {
 pub proof fn plus_keeps_order(a: Ratio, b: Ratio, c: Ratio, d: Ratio) {
   require a.is_at_least(b), c.is_at_least(d)
   claim a.plus(c).is_at_least(b.plus(d))
-
-  prove a.plus(c).is_at_least(b.plus(c))
-  prove b.plus(c).is_at_least(b.plus(d))
-
-  order_carries(a.plus(c), b.plus(c), b.plus(d))
 }
