@@ -1,7 +1,12 @@
 # Notes
 
 ## Open questions about the spec
-None.
+- What should `--fringe-in-waste` do when the fringes that it takes are longer than the whole waste?
+  Taking them off in full would leave an end too short for its own pieces and fringes, against rules
+  9 and 10. So it takes off only as much as the waste, and the fringe's row keeps its remark. With
+  `--waste 10` and two fringes of 6.53, an end is 10 shorter, and not 13.06.
+- Should the waste be given separately for the front and the back? It's one number, so the program
+  takes it that the weaver can leave enough of it at each end for the fringe there.
 
 ## Rules that must always hold
 1. My cloth never comes out narrower than I asked for.
@@ -17,8 +22,12 @@ None.
 8. The weft total says that it assumes a balanced weave when, and only when, I didn't give the picks.
 9. Whether I go by the printed lengths or the printed picks, no piece, hem or fringe washes shorter
    than I asked for.
-10. Either way, all of them, the sample and the waste fit on an end of the printed length.
+10. Either way, all of them, the sample and the waste fit on an end of the printed length. Only the
+    fringes that the report says are from the waste may share their warp with it.
 11. The printed weft yarn takes every pick of every piece, hem and sample across all of the ends.
+12. `--fringe-in-waste` changes nothing in the report but the length of an end, the warp yarn and the
+    remark on the fringe's row.
+13. `--fringe-in-waste` never makes an end longer.
 
 ## Other rules
 - Shrinkage is a share of what's left after take-up, so two losses of 10% leave 81%.
@@ -32,6 +41,9 @@ None.
 - A fringe's printed length is the fewest hundredths that give it after washing.
 - An end is the waste and the printed length of every part, as often as it occurs, rounded up to a
   hundredth. That holds for one plain piece too. The weft picks are the total over all parts.
+- `--fringe-in-waste` takes the first and the last fringe off that length, as they're printed, or
+  only the last if there's a sample above 0. It never takes off more than the waste, rounded up to a
+  hundredth. With no fringe, it changes nothing.
 - Every group of `--length` has its own row, even if two are alike. A sample, fringe or hem of 0 has
   no row.
 - Nothing is added for selvedges.
