@@ -27,6 +27,7 @@ data Options {
   picks: Density?,           // weft rows per inch or cm on the loom (default: the sett)
   hem: Fraction?,            // cloth at each end of every piece, after washing (default: 0)
   fringe: Fraction?,         // unwoven warp at each end of every piece, after washing (default: 0)
+  fringe_in_waste: Bool,     // take the first and last fringe from the waste, as for a scarf
   sample: Fraction?,         // woven once before the first piece, on the loom (default: 0)
   unit: UnitName = :inches,  // the unit of every length, and of the sett
 }
@@ -52,6 +53,7 @@ Options is cli.Cli {
   picks as "--picks PICKS",
   hem as "--hem LENGTH",
   fringe as "--fringe LENGTH",
+  fringe_in_waste as "--fringe-in-waste",
   sample as "--sample LENGTH",
   unit as "--unit"
 }
@@ -65,6 +67,7 @@ fn Options.cloth(self) -> Cloth {
     pieces: @length,
     hem: @hem else Fraction.zero(),
     fringe: @fringe else Fraction.zero(),
+    fringe_in_waste: @fringe_in_waste,
     sample: @sample else Fraction.zero(),
     sett: @sett,
     given_picks: @picks,

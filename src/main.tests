@@ -359,6 +359,152 @@ test "a hem, a fringe or a sample of 0 is none, and the last one counts" with sc
   with_tool(() => { expect run_scarf(options) == run_scarf() })
 }
 
+const fringed = "--width 10 --length 70 --sett 15 --picks 14 --fringe 6"
+
+test "a scarf's fringes are wound on top of the waste by default" with scenarios {
+  stdout = """
+    Warp ends         184 (23 repeats of 8)
+    Warp yarn         621.72 yd
+    Weft yarn         403.44 yd
+    Finished width    10.26 in
+
+    Width on loom     12.27 in
+    Length of an end  121.64 in
+    Weft picks        1184 (14 per in)
+
+    Each fringe       6.53 in
+    Piece 1           84.58 in (1184 picks)
+
+    """
+  with_tool(() => { expect run_scarf(fringed) == CommandResult { stdout } })
+}
+
+test "with --fringe-in-waste, both of them come out of it" with scenarios {
+  options = "{fringed} --fringe-in-waste"
+  stdout = """
+    Warp ends         184 (23 repeats of 8)
+    Warp yarn         554.97 yd
+    Weft yarn         403.44 yd
+    Finished width    10.26 in
+
+    Width on loom     12.27 in
+    Length of an end  108.58 in
+    Weft picks        1184 (14 per in)
+
+    Each fringe       6.53 in (first and last from the waste)
+    Piece 1           84.58 in (1184 picks)
+
+    """
+  with_tool(() => { expect run_scarf(options) == CommandResult { stdout } })
+}
+
+test "fringes between pieces still count, a sample of 0 is none, and twice is as once"
+    with scenarios {
+  options = "--fringe-in-waste {fringed} --length 2x70+50 --sample 0 --fringe-in-waste"
+  stdout = """
+    Warp ends         184 (23 repeats of 8)
+    Warp yarn         1429.63 yd
+    Weft yarn         1095.15 yd
+    Finished width    10.26 in
+
+    Width on loom     12.27 in
+    Length of an end  279.71 in
+    Weft picks        3214 (14 per in)
+
+    Each fringe       6.53 in (first and last from the waste)
+    Pieces 1-2        84.58 in (1184 picks) each
+    Piece 3           60.43 in (846 picks)
+
+    """
+  with_tool(() => { expect run_scarf(options) == CommandResult { stdout } })
+}
+
+test "after a sample, only the last fringe comes out of the waste" with scenarios {
+  options = "--width 18 --length 4x28+60 --sett 24 --repeat 24 --picks 24 --hem 1 --fringe 2 "
+    + "--sample 6 --fringe-in-waste"
+  stdout = """
+    Warp ends         528 (22 repeats of 24)
+    Warp yarn         3953.84 yd
+    Weft yarn         3313.45 yd
+    Finished width    18.4 in
+
+    Width on loom     22 in
+    Length of an end  269.58 in
+    Weft picks        5422 (24 per in)
+
+    Sample            6 in (144 picks)
+    Each fringe       2.18 in (last from the waste)
+    Each hem          1.21 in (29 picks)
+    Pieces 1-4        33.84 in (812 picks) each, plus hems
+    Piece 5           72.5 in (1740 picks), plus hems
+
+    """
+  with_tool(() => { expect run_scarf(options) == CommandResult { stdout } })
+}
+
+test "fringes come out of a waste that isn't in hundredths, in centimeters" with scenarios {
+  options = "--unit cm --width 30 --length 180 --sett 6 --repeat 4 --waste 200/3 "
+    + "--fringe-in-waste --fringe 12.5"
+  stdout = """
+    Warp ends         216 (54 repeats of 4)
+    Warp yarn         613.81 m
+    Weft yarn         469.8 m (assumes a balanced weave; see --picks)
+    Finished width    30.1 cm
+
+    Width on loom     36 cm
+    Length of an end  284.17 cm
+    Weft picks        1305 (6 per cm)
+
+    Each fringe       13.59 cm (first and last from the waste)
+    Piece 1           217.5 cm (1305 picks)
+
+    """
+  with_tool(() => { expect run_scarf(options) == CommandResult { stdout } })
+}
+
+test "with no fringe, --fringe-in-waste changes nothing" with scenarios {
+  with_tool(() => { expect run_scarf("--fringe-in-waste") == run_scarf() })
+}
+
+test "nor does it with a fringe of 0" with scenarios {
+  options = "--fringe 0 --sample 4 --fringe-in-waste"
+  stdout = """
+    Warp ends         288 (36 repeats of 8)
+    Warp yarn         804 yd
+    Weft yarn         612 yd (assumes a balanced weave; see --picks)
+    Finished width    20.07 in
+
+    Width on loom     24 in
+    Length of an end  100.5 in
+    Weft picks        918 (12 per in)
+
+    Sample            4 in (48 picks)
+    Piece 1           72.5 in (870 picks)
+
+    """
+  with_tool(() => { expect run_scarf(options) == CommandResult { stdout } })
+}
+
+test "fringes that are longer than the waste keep their full length" with scenarios {
+  // The piece is 84.58 and a fringe is 6.53, so 97.64 holds them with nothing over.
+  (changes, end_length) = each(
+    ("--waste 0", "97.64"),
+    ("--waste 10", "97.64"),
+    ("--waste 13.059", "97.64"),
+    ("--waste 13.06", "97.64"),
+    ("--waste 13.061", "97.65"),
+    ("--sample 1 --waste 6", "98.64"),
+    ("--sample 1 --waste 6.53", "98.64"),
+    ("--sample 1 --waste 6.54", "98.65"),
+    ("--fringe 92", "284.58"),
+  )
+  with_tool(() => {
+    printed = run_scarf("{fringed} --fringe-in-waste {changes}").stdout
+    expect printed.contains("Length of an end  {end_length} in\n")
+    expect printed.contains("last from the waste)\n")
+  })
+}
+
 test "a second --length replaces the first, and doesn't add pieces" with scenarios {
   with_tool(() => {
     expect run_scarf("--length 1000x4 --length 60") == run_scarf()

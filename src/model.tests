@@ -44,6 +44,7 @@ pub data Request {
   picks: Number?,
   hem: Number?,
   fringe: Number?,
+  fringe_in_waste: Bool,
   sample: Number?,
   system: System,
 }
@@ -117,6 +118,7 @@ pub fn Request.arguments(self) -> Text {
     optional("--picks", @picks),
     optional("--hem", @hem),
     optional("--fringe", @fringe),
+    if @fringe_in_waste { "--fringe-in-waste" } else { "" },
     optional("--sample", @sample),
     if @system is :unstated { "" } else { "--unit {@system.name}" },
   ].join(" ")
@@ -184,7 +186,9 @@ pub fn Request.report(self) -> Text {
     washed_hundredth = Exact { top: 1, bottom: 100 }.times(@warp_shrinkage.left())
     length = Exact { top: steps_to_reach(wanted.value(), washed_hundredth), bottom: 100 }
     at_each_end.push(Part { length, picks: 0 })
-    loom_rows += row("Each fringe", "{figure(length)} {unit}")
+    which = if @sample is none { "first and last" } else { "last" }
+    source = if @fringe_in_waste { " ({which} from the waste)" } else { "" }
+    loom_rows += row("Each fringe", "{figure(length)} {unit}{source}")
   }
 
   if @hem is some(wanted) {
@@ -209,13 +213,17 @@ pub fn Request.report(self) -> Text {
     }
   }
 
-  var used = Exact { top: 0, bottom: 100 }, picks: i128 = 0
-  for part in parts {
+  // With the option, bare warp at either tip of the list lies in the waste.
+  var used = Exact { top: 0, bottom: 100 }, beside_waste = used, picks: i128 = 0
+  for at, part in parts {
+    is_in_waste = @fringe_in_waste and part.picks == 0 and (at == 0 or at == parts.size - 1)
+    if not is_in_waste { beside_waste = beside_waste.plus(part.length) }
     used = used.plus(part.length)
     picks += part.picks
   }
 
-  end_length = rounded_up(used.plus(@waste?.value() else Exact { top: 0 }))
+  with_waste = beside_waste.plus(@waste?.value() else Exact { top: 0 })
+  end_length = rounded_up(if with_waste.reaches(used) { with_waste } else { used })
   weft = loom_width.times(Exact { top: picks }).times(to_yarn_unit)
   remark = if @picks is none { " (assumes a balanced weave; see --picks)" } else { "" }
 

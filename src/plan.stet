@@ -21,6 +21,7 @@ pub data Cloth {
   pieces: Pieces,
   hem: Fraction,
   fringe: Fraction,
+  fringe_in_waste: Bool,
   sample: Fraction,
   sett: Density,
   given_picks: Density?,
@@ -57,8 +58,18 @@ fn Stretch.times(self, count: PieceCount) -> Stretch {
 
 // What goes along the warp. There's a run for each group of pieces, and each piece has a hem and a
 // fringe of its own at both ends.
-pub data Layout { sample: Stretch, fringe: Stretch, hem: Stretch, runs: List<Run> }
+pub data Layout {
+  sample: Stretch,
+  fringe: Stretch,
+  hem: Stretch,
+  runs: List<Run>,
+  from_waste: FromWaste,
+}
+
 pub data Run { count: PieceCount, each: Stretch }
+
+// Which of the two outer fringes come out of the waste.
+pub type FromWaste = neither | last | first_and_last
 
 // The claims run forward, as the weaver does, where the code runs backward.
 pub spec fn after(losses: Losses, length: Ratio) -> Ratio {
@@ -103,7 +114,12 @@ pub fn plan_for(cloth: Cloth) -> Plan {
   // Both totals follow from the rounded count.
   claim result.threading == threading(cloth)
   claim result.layout == layout_for(cloth)
-  claim result.warp == warp_for(cloth, result.layout.total(), result.threading.ends)
+  claim result.warp == warp_for(
+    cloth,
+    result.layout.total(),
+    result.layout.hundredths_from_waste(),
+    result.threading.ends,
+  )
   claim result.weft == weft_for(result.layout.total(), result.threading.loom_width)
 
   threaded = threading(cloth)
@@ -112,7 +128,7 @@ pub fn plan_for(cloth: Cloth) -> Plan {
   Plan {
     threading: threaded,
     layout,
-    warp: warp_for(cloth, used, threaded.ends),
+    warp: warp_for(cloth, used, layout.hundredths_from_waste(), threaded.ends),
     weft: weft_for(used, threaded.loom_width),
   }
 }
@@ -163,7 +179,14 @@ fn layout_for(cloth: Cloth) -> Layout {
     fringe: fringe_for(cloth),
     hem: woven_for(cloth, cloth.hem, per_washed_unit),
     runs,
+    from_waste: from_waste_for(cloth),
   }
+}
+
+// A sample lies between the front waste and the first fringe.
+fn from_waste_for(cloth: Cloth) -> FromWaste {
+  if not cloth.fringe_in_waste or cloth.fringe.is_zero() { return :neither }
+  if cloth.sample.is_zero() { :first_and_last } else { :last }
 }
 
 // A piece or a hem, given the picks that it takes to finish one inch or cm.
@@ -230,19 +253,35 @@ fn Layout.total(self) -> Stretch {
   total
 }
 
-fn warp_for(cloth: Cloth, used: Stretch, ends: Nat) -> Warp {
-  spec end = exact(result.end_length)
-  spec wanted = exact(used.length()).plus(exact(cloth.waste))
+fn Layout.hundredths_from_waste(self) -> Nat {
+  match @from_waste {
+    :neither => Nat.zero()
+    :last => @fringe.hundredths
+    :first_and_last => @fringe.times(2).hundredths
+  }
+}
 
-  // An end is the fewest hundredths that hold the weaving and the waste, and there's that much for
-  // all of them.
+// Of the warp that's used, `from_waste` hundredths are fringe that comes out of the waste.
+fn warp_for(cloth: Cloth, used: Stretch, from_waste: Nat, ends: Nat) -> Warp {
+  spec end = exact(result.end_length)
+  spec shorter = Ratio { top: end.top - 1, bottom: 100 }
+  spec parts = exact(used.length())
+  spec with_waste =
+    Ratio { top: parts.top - from_waste.value(), bottom: 100 }.plus(exact(cloth.waste))
+
+  // An end is the fewest hundredths that hold all of the parts, and that hold the waste beside
+  // those that don't come out of it. There's that much for all of the ends.
   claim end.bottom == 100
-  claim end.is_at_least(wanted)
-  claim not Ratio { top: end.top - 1, bottom: 100 }.is_at_least(wanted)
+  claim end.is_at_least(parts) and end.is_at_least(with_waste)
+  claim not (shorter.is_at_least(parts) and shorter.is_at_least(with_waste))
   claim exact(result.total).equals(end.times(whole(ends.value())))
 
   // The weaver cuts each end to the length that's printed, so round it before it's multiplied.
-  end_length = Fraction.of_hundredths(used.length().plus(cloth.waste).hundredths())
+  waste = cloth.waste.hundredths()
+
+  // Fringes that are longer than the waste use all of it, and still need their full length.
+  waste_left = waste.checked_sub(from_waste) else Nat.zero()
+  end_length = Fraction.of_hundredths(used.hundredths.add(waste_left))
   Warp { end_length, total: end_length.times(Fraction.whole(ends)) }
 }
 

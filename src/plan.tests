@@ -19,6 +19,7 @@ fn scarf(width: Positive) -> Cloth {
     pieces: one_piece(ratio(57)),
     hem: ratio(0),
     fringe: ratio(0),
+    fringe_in_waste: false,
     sample: ratio(0),
     sett: per_unit("20"),
     given_picks: per_unit("16"),
@@ -98,6 +99,7 @@ test "the plan matches adding one repeat, and one pick, at a time" (
     pieces: one_piece(ratio(length_eighths, 8)),
     hem: ratio(0),
     fringe: ratio(0),
+    fringe_in_waste: false,
     sample: ratio(0),
     sett: per_unit("{sett}"),
     given_picks: per_unit("{picks_per_unit}"),

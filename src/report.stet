@@ -6,7 +6,7 @@ import ./figures { figures_of, pieces_in, span_of }
 import ./fraction { Fraction }
 import ./numerals { decimal_value }
 import ./pieces { PieceCount }
-import ./plan { Cloth, Layout, Plan, Stretch }
+import ./plan { Cloth, FromWaste, Layout, Plan, Stretch }
 import ./ratio { Ratio, exact }
 import ./reading {
   batches_in, figures_in, loom_figures_in, pieces_named, unwoven_in, woven_in, beside, count_in,
@@ -83,7 +83,10 @@ fn Unit.loom_rows(self, layout: Layout) -> List<List<Text>> {
 
   var found = List<List<Text>>()
   if not layout.sample.is_empty() { found.push(["Sample", @woven(layout.sample)]) }
-  if not layout.fringe.is_empty() { found.push(["Each fringe", @unwoven(layout.fringe)]) }
+  if not layout.fringe.is_empty() {
+    found.push(["Each fringe", @fringe(layout.fringe, layout.from_waste)])
+  }
+
   if not layout.hem.is_empty() { found.push(["Each hem", @woven(layout.hem)]) }
   found + @piece_rows(layout)
 }
@@ -133,6 +136,15 @@ fn Unit.woven(self, stretch: Stretch, remark: Str = "") -> Text {
 
   noun = if stretch.picks == Nat.from_u64(1) { "pick" } else { "picks" }
   "{@unwoven(stretch)} ({stretch.picks.decimal()} {noun}){remark}"
+}
+
+fn Unit.fringe(self, stretch: Stretch, from_waste: FromWaste) -> Text {
+  length = @unwoven(stretch)
+  match from_waste {
+    :neither => length
+    :last => "{length} (last from the waste)"
+    :first_and_last => "{length} (first and last from the waste)"
+  }
 }
 
 fn Unit.unwoven(self, stretch: Stretch) -> Text {
