@@ -24,7 +24,7 @@ All of those options are required, and `--help` describes them. These are option
   and the weft total says that it assumes a balanced weave. A weft-faced rug takes far more.
 - `--unit cm` takes centimeters, with the sett per cm, and gives yarn in meters. Without it, the
   program takes inches and gives yarn in yards, as it does with `--unit inches` or `--unit in`.
-- `--hem`, `--fringe` and `--sample` are described below.
+- `--hem`, `--fringe`, `--fringe-in-waste` and `--sample` are described below.
 
 Write a number as `12`, `12.5`, `25/2` or `'12 1/2'`, and a loss as `10%`, `0.1` or `1/10`. Each
 length is rounded up to a hundredth as it's printed, and the warp total allows for cutting every end
@@ -39,7 +39,7 @@ can be 1000 pieces in all, and they share one waste. Each of these options is 0,
 - `--hem` is woven cloth at each end of every piece, measured after washing. Both warp losses apply.
 - `--fringe` is unwoven warp at each end of every piece, outside any hem, measured after washing. It
   shrinks, but has no take-up and takes no weft. Neighbors don't share a fringe, and none comes out
-  of the waste.
+  of the waste without `--fringe-in-waste`.
 - `--sample` is woven once, before the first piece, and measured on the loom. Neither loss applies.
 
 Here are four towels and a runner:
@@ -65,6 +65,34 @@ Here are four towels and a runner:
 The last rows say what to weave, as it's measured on the loom. The sample, each hem and each piece
 get the fewest whole picks that reach their length, and the length shown is the warp that those
 picks fill. An end is the waste and all of those lengths, each as often as it occurs.
+
+## Fringes from the loom waste
+The unwoven warp that's tied on at the front and left over at the back can be a scarf's fringe. With
+`--fringe-in-waste`, which takes no value, the fringe before the first piece and the one after the
+last piece come out of the waste. Each end of this scarf would be 121.64 in without it:
+
+    $ tmp/main --width 10 --length 70 --sett 15 --repeat 8 --waste 24 \
+        --warp-take-up 10% --warp-shrinkage 8% --weft-take-up 5% --weft-shrinkage 12% \
+        --picks 14 --fringe 6 --fringe-in-waste
+    Warp ends         184 (23 repeats of 8)
+    Warp yarn         554.97 yd
+    Weft yarn         403.44 yd
+    Finished width    10.26 in
+
+    Width on loom     12.27 in
+    Length of an end  108.58 in
+    Weft picks        1184 (14 per in)
+
+    Each fringe       6.53 in (first and last from the waste)
+    Piece 1           84.58 in (1184 picks)
+
+- A sample lies between the front waste and the first piece, so then only the last fringe comes out
+  of the waste, and the row says `(last from the waste)`.
+- The fringes between pieces are still counted. With no fringe, the option changes nothing.
+- If the fringes that it takes are longer than the waste, they use all of it, and the end is long
+  enough for the rest of them.
+- The program doesn't know how your waste is split between the front and the back. Leave at least a
+  fringe's length unwoven wherever one comes out of it.
 
 ## What's proved
 **If you go by the report's figures,** for every cloth and in both units (src/promises.stet):

@@ -13,21 +13,24 @@ import ./report { Unit, report }
 // For several pieces on one warp, join groups with +, in weaving order, up to 1000 pieces in all.
 // Four towels of 28 and then a runner of 60, all hemmed, with a sample first, are
 // --length 4x28+60 --hem 1 --sample 6. A piece's length leaves out its hems and fringe.
+// A scarf of 70, whose fringes of 6 are the warp that's tied on and left over, is
+// --length 70 --fringe 6 --fringe-in-waste. That shortens each end, by no more than the waste.
 // The report ends with what to weave, as it's measured on the loom.
 data Options {
-  width: Positive,           // the width wanted after washing
-  length: Pieces,            // each piece's length after washing, as 60 or 4x28+60
-  sett: Density,             // ends per inch or cm on the loom
-  repeat: Repeat,            // ends in one pattern repeat
-  waste: Fraction,           // the length of each end that's wasted in tying on
-  warp_take_up: Loss,        // length lost in weaving
-  warp_shrinkage: Loss,      // length then lost in washing
-  weft_take_up: Loss,        // width lost in weaving
-  weft_shrinkage: Loss,      // width then lost in washing
-  picks: Density?,           // weft rows per inch or cm on the loom (default: the sett)
-  hem: Fraction?,            // cloth at each end of every piece, after washing (default: 0)
-  fringe: Fraction?,         // unwoven warp at each end of every piece, after washing (default: 0)
-  fringe_in_waste: Bool,     // take the first and last fringe from the waste, as for a scarf
+  width: Positive,       // the width wanted after washing
+  length: Pieces,        // each piece's length after washing, as 60 or 4x28+60
+  sett: Density,         // ends per inch or cm on the loom
+  repeat: Repeat,        // ends in one pattern repeat
+  waste: Fraction,       // the length of each end that's wasted in tying on
+  warp_take_up: Loss,    // length lost in weaving
+  warp_shrinkage: Loss,  // length then lost in washing
+  weft_take_up: Loss,    // width lost in weaving
+  weft_shrinkage: Loss,  // width then lost in washing
+  picks: Density?,       // weft rows per inch or cm on the loom (default: the sett)
+  hem: Fraction?,        // cloth at each end of every piece, after washing (default: 0)
+  fringe: Fraction?,     // unwoven warp at each end of every piece, after washing (default: 0)
+  // take the first and last fringe from the waste (after a sample, the last)
+  fringe_in_waste: Bool,
   sample: Fraction?,         // woven once before the first piece, on the loom (default: 0)
   unit: UnitName = :inches,  // the unit of every length, and of the sett
 }

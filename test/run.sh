@@ -38,6 +38,7 @@ expect_text err 'the output is incomplete'
 expect_exit 0 "$PROGRAM" --help
 expect_text out usage
 expect_text out 'Four towels'
+expect_text out 'A scarf of 70'
 expect_text out '(one of inches, in, cm)'
 
 # The program sets no limit on digits, so try arguments of nearly the longest that Linux passes.
@@ -64,13 +65,19 @@ expect_text out 'Weft yarn         12.01 yd'
 # takes 12 picks and 3.01, a hem 4 picks and 1.01, a fringe 1, and the sample 8 picks and 2.01.
 pieces=0.74$(printf '%0120d' 0 | tr 0 9)
 pieces=$(yes "$pieces" | head -n 1000 | paste -s -d + -)
-expect_exit 0 scarf --width "8.$nines" --length "$pieces" --sett "1.$nines" --picks "3.$nines" \
-  --waste "0.$nines" --warp-take-up "49.$nines%" --warp-shrinkage "49.$nines%" \
-  --weft-take-up "49.$nines%" --weft-shrinkage "49.$nines%" \
-  --hem "0.24$nines" --fringe "0.49$nines" --sample "1.$nines"
+largest() {
+  scarf --width "8.$nines" --length "$pieces" --sett "1.$nines" --picks "3.$nines" \
+    --waste "0.$nines" --warp-take-up "49.$nines%" --warp-shrinkage "49.$nines%" \
+    --weft-take-up "49.$nines%" --weft-shrinkage "49.$nines%" \
+    --hem "0.24$nines" --fringe "0.49$nines" --sample "1.$nines" "$@"
+}
+expect_exit 0 largest
 expect_text out 'Length of an end  7033.01 in'
 expect_text out 'Weft picks        20008 (3.99'
 expect_text out 'Piece 1000        3.01 in (12 picks), plus hems'
+expect_exit 0 largest --fringe-in-waste
+expect_text out 'Length of an end  7032.01 in'
+expect_text out 'Each fringe       1 in (last from the waste)'
 
 expect_exit 2 scarf --length "1${zeros}x28"
 expect_text err '--length'
