@@ -2,7 +2,9 @@
 // the report.
 import ./fraction { Fraction }
 import ./pieces { Group }
-import ./plan { Cloth, Layout, Stretch, length_from_picks, length_of_groups, length_wanted }
+import ./plan {
+  Cloth, FromWaste, Layout, Stretch, length_from_picks, length_of_groups, length_wanted,
+}
 import ./ratio { Ratio, exact, order_carries, plus_keeps_order, times_keeps_order, whole }
 
 part proofs/figures
@@ -11,7 +13,14 @@ part proofs/figures
 pub spec data Span { picks: Int, hundredths: Int }
 
 pub spec data Batch { count: Int, each: Span }
-pub spec data Figures { sample: Span, fringe: Span, hem: Span, batches: List<Batch> }
+
+pub spec data Figures {
+  sample: Span,
+  fringe: Span,
+  hem: Span,
+  batches: List<Batch>,
+  from_waste: Int,  // the hundredths of fringe, in all, that come out of the waste
+}
 
 pub spec fn Span.length(self) -> Ratio { Ratio { top: @hundredths, bottom: 100 } }
 
@@ -25,6 +34,15 @@ pub spec fn figures_of(layout: Layout) -> Figures {
     fringe: span_of(layout.fringe),
     hem: span_of(layout.hem),
     batches: layout.runs.map(run => Batch { count: run.count, each: span_of(run.each) }),
+    from_waste: fringes_in(layout.from_waste) * layout.fringe.hundredths.value(),
+  }
+}
+
+pub spec fn fringes_in(from_waste: FromWaste) -> Int {
+  match from_waste {
+    :neither => 0
+    :last => 1
+    :first_and_last => 2
   }
 }
 
@@ -54,6 +72,19 @@ pub spec fn Figures.length_by_picks(self, per_unit: Ratio) -> Ratio {
   require per_unit.top > 0
 
   whole(@picks()).over(per_unit).plus(Ratio { top: @fringe_hundredths(), bottom: 100 })
+}
+
+// The warp that the parts take up beside the waste, by each of those two ways.
+pub spec fn Figures.length_beside_waste(self) -> Ratio {
+  Ratio { top: @hundredths() - @from_waste, bottom: 100 }
+}
+
+pub spec fn Figures.length_by_picks_beside_waste(self, per_unit: Ratio) -> Ratio {
+  require per_unit.top > 0
+
+  whole(@picks())
+    .over(per_unit)
+    .plus(Ratio { top: @fringe_hundredths() - @from_waste, bottom: 100 })
 }
 
 pub spec fn picks_in(batches: [Batch]) -> Int {
@@ -103,6 +134,12 @@ pub spec fn is_fringe_for(cloth: Cloth, span: Span) -> Bool {
     and not washed_fringe(cloth, span.hundredths - 1).is_at_least(exact(cloth.fringe))
 }
 
+// With the option, the last fringe comes out of the waste, and so does the first unless there's a
+// sample.
+pub spec fn fringes_from_waste(cloth: Cloth) -> Int {
+  if not cloth.fringe_in_waste { 0 } else if exact(cloth.sample).top > 0 { 1 } else { 2 }
+}
+
 // There's a batch for each group, in the same order.
 pub spec fn are_batches_for(cloth: Cloth, batches: [Batch], groups: [Group]) -> Bool {
   batches.size == groups.size and every at, group in groups {
@@ -115,4 +152,5 @@ pub spec fn Figures.are_for(self, cloth: Cloth) -> Bool {
     and is_fringe_for(cloth, @fringe)
     and is_woven_for(cloth, @hem, cloth.hem)
     and are_batches_for(cloth, @batches, cloth.pieces.groups)
+    and @from_waste == fringes_from_waste(cloth) * @fringe.hundredths
 }

@@ -10,7 +10,7 @@ pub type PieceCount = Int where 1 <= it <= max_pieces
 pub data Group { count: PieceCount, length: Fraction }
 
 // The groups are in weaving order.
-pub data Groups { groups: List<Group> }
+pub data Groups { groups: List<Group> } where not groups.is_empty()
 
 pub type Pieces = Groups
   where it.groups.all(group => not group.length.is_zero()), "has to be more than 0"

@@ -185,7 +185,7 @@ fn layout_for(cloth: Cloth) -> Layout {
 
 // A sample lies between the front waste and the first fringe.
 fn from_waste_for(cloth: Cloth) -> FromWaste {
-  if not cloth.fringe_in_waste or cloth.fringe.is_zero() { return :neither }
+  if not cloth.fringe_in_waste { return :neither }
   if cloth.sample.is_zero() { :first_and_last } else { :last }
 }
 
@@ -254,6 +254,8 @@ fn Layout.total(self) -> Stretch {
 }
 
 fn Layout.hundredths_from_waste(self) -> Nat {
+  claim result.value() == figures_of(self).from_waste
+
   match @from_waste {
     :neither => Nat.zero()
     :last => @fringe.hundredths

@@ -153,15 +153,20 @@ pub proof fn no_part_washes_short(cloth: Cloth, unit: Unit) {
   }
 }
 
-// By the printed lengths or by the printed picks, every part and the waste fit on the printed end.
+// By the printed lengths or by the printed picks, every part fits on the printed end, however small
+// the waste is. So does the waste, which shares its warp only with the fringes that are said to be
+// from it. Without the option, there are none of those.
 pub proof fn every_part_fits(cloth: Cloth, unit: Unit) {
   spec printed = rows(cloth, plan_for(cloth), unit)
   spec waste = exact(cloth.waste)
   claim figures_in(printed, unit) is some(figures)
     and beat_in(printed, unit) is some(per_unit)
     and length_in(beside(printed, 6, "Length of an end"), unit) is some(end_length)
-    and end_length.is_at_least(figures.length().plus(waste))
-    and end_length.is_at_least(figures.length_by_picks(per_unit).plus(waste))
+    and end_length.is_at_least(figures.length())
+    and end_length.is_at_least(figures.length_by_picks(per_unit))
+    and end_length.is_at_least(figures.length_beside_waste().plus(waste))
+    and end_length.is_at_least(figures.length_by_picks_beside_waste(per_unit).plus(waste))
+    and (cloth.fringe_in_waste or figures.from_waste == 0)
 
   report_has_the_plan(cloth, unit)
   if beat_in(printed, unit) is some(per_unit)

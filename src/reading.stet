@@ -87,11 +87,13 @@ pub spec fn loom_figures_in(rows: [List<Text>], unit: Unit) -> Figures? {
   (sample, after_sample) = first_if(rows, "Sample")
   (fringe, after_fringe) = first_if(after_sample, "Each fringe")
   (hem, pieces) = first_if(after_fringe, "Each hem")
+  (bare, from_waste) = if fringe is some(cell) { try fringe_in(cell, unit) } else { (nothing, 0) }
   Figures {
     sample: if sample is some(cell) { try woven_in(cell, unit) } else { nothing },
-    fringe: if fringe is some(cell) { try unwoven_in(cell, unit) } else { nothing },
+    fringe: bare,
     hem: if hem is some(cell) { try woven_in(cell, unit) } else { nothing },
     batches: try batches_in(pieces, unit),
+    from_waste,
   }
 }
 
@@ -126,6 +128,15 @@ pub spec fn pieces_named(label: [u8], before: Int) -> Int? {
 pub spec fn woven_in(cell: [u8], unit: Unit) -> Span? {
   (length, remark) = cell.cut('(')
   Span { ..try unwoven_in(try length.strip_suffix(" "), unit), picks: try count_in(try remark) }
+}
+
+// The length of "6.53 in (last from the waste)", and the hundredths that it says are from the
+// waste.
+pub spec fn fringe_in(cell: [u8], unit: Unit) -> (Span, Int)? {
+  (length, some(remark)) = cell.cut('(') else return (try unwoven_in(cell, unit), 0)
+  span = try unwoven_in(try length.strip_suffix(" "), unit)
+  if remark == "last from the waste)" { return (span, span.hundredths) }
+  if remark == "first and last from the waste)" { (span, 2 * span.hundredths) } else { none }
 }
 
 // The length of "2.18 in", which has to be in whole hundredths.

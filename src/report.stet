@@ -2,16 +2,16 @@
 import big { Nat }
 import unicode
 import ./density { Density }
-import ./figures { figures_of, pieces_in, span_of }
+import ./figures { figures_of, fringes_in, pieces_in, span_of }
 import ./fraction { Fraction }
 import ./numerals { decimal_value }
 import ./pieces { PieceCount }
 import ./plan { Cloth, FromWaste, Layout, Plan, Stretch }
 import ./ratio { Ratio, exact }
 import ./reading {
-  batches_in, figures_in, loom_figures_in, pieces_named, unwoven_in, woven_in, beside, count_in,
-  density_in, is_rounded_up, length_in, says_balanced, without_balanced_remark, yard_or_meter,
-  yarn_in,
+  batches_in, figures_in, fringe_in, loom_figures_in, pieces_named, unwoven_in, woven_in, beside,
+  count_in, density_in, is_rounded_up, length_in, says_balanced, without_balanced_remark,
+  yard_or_meter, yarn_in,
 }
 
 type Scale = u64 where it > 0
@@ -53,7 +53,8 @@ pub fn rows(cloth: Cloth, plan: Plan, unit: Unit) -> List<List<Text>> {
   claim density_in(beside(result, 7, "Weft picks"), unit)
     == some((cloth.given_picks else cloth.sett).spelling.bytes)
 
-  // The last rows give every part's length and picks, and how many pieces each row is for.
+  // The last rows give every part's length and picks, how many pieces each row is for, and how much
+  // fringe is from the waste.
   claim if plan.layout.fringe.picks.is_zero() {
     figures_in(result, unit) == figures_of(plan.layout)
   }
@@ -139,6 +140,11 @@ fn Unit.woven(self, stretch: Stretch, remark: Str = "") -> Text {
 }
 
 fn Unit.fringe(self, stretch: Stretch, from_waste: FromWaste) -> Text {
+  claim fringe_in(result, self) is some((shown, in_waste))
+    and shown.picks == 0
+    and shown.hundredths == stretch.hundredths.value()
+    and in_waste == fringes_in(from_waste) * shown.hundredths
+
   length = @unwoven(stretch)
   match from_waste {
     :neither => length

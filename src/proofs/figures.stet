@@ -20,7 +20,8 @@ proof fn batches_have_room(cloth: Cloth, batches: [Batch], groups: [Group]) {
   require are_batches_for(cloth, batches, groups)
   decreases batches.size
 
-  claim pieces_in(batches) >= 0 and has_room(hundredths_in(batches), picks_in(batches), per_unit)
+  claim pieces_in(batches) >= batches.size
+  claim has_room(hundredths_in(batches), picks_in(batches), per_unit)
 
   if batches.last() is some(last) {
     earlier = batches[..batches.size - 1]
@@ -29,7 +30,7 @@ proof fn batches_have_room(cloth: Cloth, batches: [Batch], groups: [Group]) {
   }
 }
 
-// Counting picks never takes more warp than measuring does.
+// Counting picks never takes more warp than measuring does, and no pick lies in the waste.
 pub proof fn picks_fit(cloth: Cloth, figures: Figures) {
   spec per_unit = exact(cloth.picks_per_unit().value)
 
@@ -37,7 +38,8 @@ pub proof fn picks_fit(cloth: Cloth, figures: Figures) {
 
   claim figures.picks() >= 0
   claim figures.length().is_at_least(figures.length_by_picks(per_unit))
-  claim figures.length().is_at_least(whole(figures.picks()).over(per_unit))
+  claim figures.length_beside_waste().is_at_least(figures.length_by_picks_beside_waste(per_unit))
+  claim figures.length_beside_waste().is_at_least(whole(figures.picks()).over(per_unit))
 
   batches = figures.batches
   hems = 2 * pieces_in(batches)

@@ -36,8 +36,8 @@ proof fn plan_gives_it_all(cloth: Cloth) {
   woven = whole(figures.picks()).over(per_unit)
   picks_give_it_all(cloth, figures)
   picks_fit(cloth, figures)
-  room_is_left(end, figures.length(), exact(cloth.waste))
-  order_carries(end.minus(exact(cloth.waste)), figures.length(), woven)
+  room_is_left(end, figures.length_beside_waste(), exact(cloth.waste))
+  order_carries(end.minus(exact(cloth.waste)), figures.length_beside_waste(), woven)
   longer_weave_will_do(cloth, end.minus(exact(cloth.waste)), woven, length_wanted(cloth))
 }
 
@@ -147,19 +147,26 @@ proof fn part_will_do(cloth: Cloth, part: Span, per_unit: Ratio, wanted: Fractio
 proof fn end_will_do(cloth: Cloth, figures: Figures, per_unit: Ratio, end: Ratio, cut: Ratio) {
   spec planned = exact(cloth.picks_per_unit().value)
   spec waste = exact(cloth.waste)
+  spec measured = figures.length_beside_waste()
 
   require per_unit.top > 0, planned.equals(per_unit), figures.are_for(cloth)
-  require cut.is_at_least(end), end.is_at_least(figures.length().plus(waste))
+  require cut.is_at_least(end), end.is_at_least(figures.length())
+  require end.is_at_least(measured.plus(waste))
 
-  claim cut.is_at_least(figures.length().plus(waste))
-  claim cut.is_at_least(figures.length_by_picks(per_unit).plus(waste))
+  claim cut.is_at_least(figures.length())
+  claim cut.is_at_least(figures.length_by_picks(per_unit))
+  claim cut.is_at_least(measured.plus(waste))
+  claim cut.is_at_least(figures.length_by_picks_beside_waste(per_unit).plus(waste))
 
-  order_carries(cut, end, figures.length().plus(waste))
+  order_carries(cut, end, figures.length())
+  order_carries(cut, end, measured.plus(waste))
 
   // The picks take the same room at the printed picks per unit as at the plan's.
   picks = whole(figures.picks())
   fringes = Ratio { top: figures.fringe_hundredths(), bottom: 100 }
+  wound = Ratio { top: figures.fringe_hundredths() - figures.from_waste, bottom: 100 }
   plus_keeps_order(picks.over(planned), picks.over(per_unit), fringes, fringes)
+  plus_keeps_order(picks.over(planned), picks.over(per_unit), wound, wound)
 
   // That's no more than the printed lengths take.
   picks_fit(cloth, figures)
@@ -168,6 +175,11 @@ proof fn end_will_do(cloth: Cloth, figures: Figures, per_unit: Ratio, end: Ratio
     figures.length_by_picks(planned),
     figures.length_by_picks(per_unit),
   )
-  plus_keeps_order(figures.length(), figures.length_by_picks(per_unit), waste, waste)
-  order_carries(cut, figures.length().plus(waste), figures.length_by_picks(per_unit).plus(waste))
+  order_carries(cut, figures.length(), figures.length_by_picks(per_unit))
+
+  // The same goes for what lies beside the waste.
+  counted = figures.length_by_picks_beside_waste(per_unit)
+  order_carries(measured, figures.length_by_picks_beside_waste(planned), counted)
+  plus_keeps_order(measured, counted, waste, waste)
+  order_carries(cut, measured.plus(waste), counted.plus(waste))
 }
