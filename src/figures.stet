@@ -4,6 +4,7 @@ import ./fraction { Fraction }
 import ./pieces { Group }
 import ./plan {
   Cloth, FromWaste, Layout, Stretch, length_from_picks, length_of_groups, length_wanted,
+  with_option,
 }
 import ./ratio { Ratio, exact, order_carries, plus_keeps_order, times_keeps_order, whole }
 

@@ -2,8 +2,8 @@
 import big { Nat }
 import ./density { Density }
 import ./figures {
-  figures_of, hundredths_in, picks_in, pieces_in, is_fringe_for, is_sample_for, is_woven_for,
-  span_of,
+  figures_of, fringes_from_waste, fringes_in, hundredths_in, picks_in, pieces_in, is_fringe_for,
+  is_sample_for, is_woven_for, span_of,
 }
 import ./fraction { Fraction, Positive }
 import ./loss { Losses }
@@ -80,6 +80,9 @@ pub spec fn after(losses: Losses, length: Ratio) -> Ratio {
 pub spec fn washed_width(cloth: Cloth, ends: Int) -> Ratio {
   after(cloth.weft, whole(ends).over(exact(cloth.sett.value)))
 }
+
+// The same cloth, with --fringe-in-waste.
+pub spec fn with_option(cloth: Cloth) -> Cloth { Cloth { ..cloth, fringe_in_waste: true } }
 
 // The finished length of all of the cloth that was asked for, with its hems.
 pub spec fn length_wanted(cloth: Cloth) -> Ratio {
@@ -161,6 +164,7 @@ fn threading(cloth: Cloth) -> Threading {
 
 fn layout_for(cloth: Cloth) -> Layout {
   claim figures_of(result).are_for(cloth)
+  claim fringes_in(result.from_waste) == fringes_from_waste(cloth)
 
   // This is worked out once, since the numbers may be long and the groups many.
   per_washed_unit = cloth.picks_per_unit().value.over(cloth.warp.kept())

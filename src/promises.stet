@@ -3,22 +3,24 @@
 // that of every piece and hem together.
 import ./density { Density }
 import ./figures {
-  Figures, Span, figures_of, is_woven_for, picks_fit, picks_give_it_all, washed_fringe,
+  Figures, Span, figures_of, fringes_from_waste, is_woven_for, parts_ignore_the_option, span_of,
+  picks_fit, picks_give_it_all, washed_fringe,
 }
 import ./fraction { Fraction }
 import ./numerals { number_value }
 import ./plan {
-  Cloth, Plan, Warp, after, length_from_end, length_from_picks, length_wanted, losses_never_add,
-  plan_for, washed_width,
+  Cloth, Layout, Plan, Stretch, Warp, after, length_from_end, length_from_picks, length_wanted,
+  losses_never_add, plan_for, washed_width, with_option,
 }
 import ./ratio {
   Ratio, exact, factor_changes_sides, order_carries, plus_keeps_order, times_keeps_order, whole,
 }
 import ./reading {
-  beat_in, beside, count_in, density_in, figures_in, length_in, says_balanced,
-  without_balanced_remark, yard_or_meter, yarn_in,
+  beat_in, beside, count_in, density_in, figures_in, length_in, only_fringe_gains,
+  same_but_for_the_warp, says_balanced, waste_remark, without_balanced_remark, yard_or_meter,
+  yarn_in,
 }
-import ./report { Unit, rows }
+import ./report { Unit, rows, rows_gain_remark }
 
 part proofs/promises
 
@@ -190,4 +192,21 @@ pub proof fn weft_takes_every_part(cloth: Cloth, unit: Unit) {
 
   report_has_the_plan(cloth, unit)
   weft_lasts(cloth, unit)
+}
+
+// --fringe-in-waste changes nothing in the report but the warp yarn, the length of an end and the
+// remark on the fringe's row, which says which fringes come out of the waste.
+pub proof fn option_changes_nothing_else(cloth: Cloth, unit: Unit) {
+  spec changed = with_option(cloth)
+  spec remark = waste_remark(fringes_from_waste(changed))
+
+  require not cloth.fringe_in_waste
+
+  claim if rows(cloth, plan_for(cloth), unit) returns before
+      and rows(changed, plan_for(changed), unit) returns printed {
+    same_but_for_the_warp(before, printed) and only_fringe_gains(before[9..], printed[9..], remark)
+  }
+
+  plan_ignores_the_option(cloth)
+  rows_gain_remark(unit, cloth, plan_for(cloth), plan_for(changed))
 }

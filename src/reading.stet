@@ -145,3 +145,30 @@ pub spec fn unwoven_in(cell: [u8], unit: Unit) -> Span? {
   span = Span { picks: 0, hundredths: length.top * 100 / length.bottom }
   if span.length().equals(length) { span } else { none }
 }
+
+// What the fringe's row says if this many fringes come out of the waste.
+pub spec fn waste_remark(fringes: Int) -> [u8] {
+  match fringes {
+    1 => " (last from the waste)"
+    2 => " (first and last from the waste)"
+    else => ""
+  }
+}
+
+// The first nine rows of two reports are the same, but for the warp yarn and the length of an end.
+pub spec fn same_but_for_the_warp(before: [List<Text>], printed: [List<Text>]) -> Bool {
+  before.size >= 9
+    and printed.size >= 9
+    and every at in 0..9 { at == 1 or at == 6 or printed[at] == before[at] }
+}
+
+// The rows are the same as before, except that the fringe's, if it has one, ends with this remark.
+pub spec fn only_fringe_gains(before: [List<Text>], printed: [List<Text>], remark: [u8]) -> Bool {
+  printed.size == before.size and every at, row in before {
+    if row is [label, cell] and label == "Each fringe" {
+      printed[at] is [same, marked] and same == label and marked.bytes == cell.bytes + remark
+    } else {
+      printed[at] == row
+    }
+  }
+}

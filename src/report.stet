@@ -6,13 +6,15 @@ import ./figures { figures_of, fringes_in, pieces_in, span_of }
 import ./fraction { Fraction }
 import ./numerals { decimal_value }
 import ./pieces { PieceCount }
-import ./plan { Cloth, FromWaste, Layout, Plan, Stretch }
+import ./plan { Cloth, FromWaste, Layout, Plan, Stretch, with_option }
 import ./ratio { Ratio, exact }
 import ./reading {
-  batches_in, figures_in, fringe_in, loom_figures_in, pieces_named, unwoven_in, woven_in, beside,
-  count_in, density_in, is_rounded_up, length_in, says_balanced, without_balanced_remark,
-  yard_or_meter, yarn_in,
+  only_fringe_gains, same_but_for_the_warp, waste_remark, batches_in, figures_in, fringe_in,
+  loom_figures_in, pieces_named, unwoven_in, woven_in, beside, count_in, density_in, is_rounded_up,
+  length_in, says_balanced, without_balanced_remark, yard_or_meter, yarn_in,
 }
+
+part proofs/report
 
 type Scale = u64 where it > 0
 
@@ -59,9 +61,17 @@ pub fn rows(cloth: Cloth, plan: Plan, unit: Unit) -> List<List<Text>> {
     figures_in(result, unit) == figures_of(plan.layout)
   }
 
+  // This lets a proof compare two reports row by row.
+  claim summary_rows(cloth, plan, unit) returns _ and unit.loom_rows(plan.layout) returns _
+  claim result == summary_rows(cloth, plan, unit) + unit.loom_rows(plan.layout)
+
+  summary_rows(cloth, plan, unit) + unit.loom_rows(plan.layout)
+}
+
+fn summary_rows(cloth: Cloth, plan: Plan, unit: Unit) -> List<List<Text>> {
   threading = plan.threading
   repeats = if threading.repeats == Nat.from_u64(1) { "repeat" } else { "repeats" }
-  summary: List<List<Text>> = [
+  [
     [
       "Warp ends",
       counted(threading.ends, "{threading.repeats} {repeats} of {cloth.ends_per_repeat}"),
@@ -75,13 +85,19 @@ pub fn rows(cloth: Cloth, plan: Plan, unit: Unit) -> List<List<Text>> {
     ["Weft picks", unit.picks(plan.weft.picks, cloth.picks_per_unit())],
     [],
   ]
-  summary + unit.loom_rows(plan.layout)
 }
 
-// Says what to weave. A sample, a fringe or a hem that's 0 is left out.
+// Says what to weave.
 fn Unit.loom_rows(self, layout: Layout) -> List<List<Text>> {
   claim if layout.fringe.picks.is_zero() { loom_figures_in(result, self) == figures_of(layout) }
+  claim @extra_rows(layout) returns _ and @piece_rows(layout) returns _
+  claim result == @extra_rows(layout) + @piece_rows(layout)
 
+  @extra_rows(layout) + @piece_rows(layout)
+}
+
+// A sample, a fringe or a hem that's 0 is left out.
+fn Unit.extra_rows(self, layout: Layout) -> List<List<Text>> {
   var found = List<List<Text>>()
   if not layout.sample.is_empty() { found.push(["Sample", @woven(layout.sample)]) }
   if not layout.fringe.is_empty() {
@@ -89,7 +105,7 @@ fn Unit.loom_rows(self, layout: Layout) -> List<List<Text>> {
   }
 
   if not layout.hem.is_empty() { found.push(["Each hem", @woven(layout.hem)]) }
-  found + @piece_rows(layout)
+  found
 }
 
 // Gives each group a row. The pieces are numbered from 1, in weaving order.
@@ -144,6 +160,7 @@ fn Unit.fringe(self, stretch: Stretch, from_waste: FromWaste) -> Text {
     and shown.picks == 0
     and shown.hundredths == stretch.hundredths.value()
     and in_waste == fringes_in(from_waste) * shown.hundredths
+  claim result.bytes == @unwoven(stretch).bytes + waste_remark(fringes_in(from_waste))
 
   length = @unwoven(stretch)
   match from_waste {

@@ -151,3 +151,33 @@ pub proof fn picks_give_it_all(cloth: Cloth, figures: Figures) {
     whole(0),
   )
 }
+
+proof fn more_picks_give_more(cloth: Cloth, fewer: Int, more: Int, wanted: Ratio) {
+  claim if fewer <= more and gives(cloth, fewer, wanted) { gives(cloth, more, wanted) }
+
+  if fewer <= more and gives(cloth, fewer, wanted) {
+    lengths_add(cloth, fewer, wanted, more - fewer, 1, whole(0))
+  }
+}
+
+proof fn woven_is_unique(cloth: Cloth, a: Span, b: Span, wanted: Fraction) {
+  require is_woven_for(cloth, a, wanted), is_woven_for(cloth, b, wanted)
+  claim a == b
+
+  more_picks_give_more(cloth, a.picks, b.picks - 1, exact(wanted))
+  more_picks_give_more(cloth, b.picks, a.picks - 1, exact(wanted))
+}
+
+// Only one set of parts is right for a cloth, and --fringe-in-waste has no say in it.
+pub proof fn parts_ignore_the_option(cloth: Cloth, without: Figures, with_it: Figures) {
+  require without.are_for(cloth), with_it.are_for(with_option(cloth))
+  claim with_it.sample == without.sample
+  claim with_it.fringe == without.fringe
+  claim with_it.hem == without.hem
+  claim with_it.batches == without.batches
+
+  woven_is_unique(cloth, without.hem, with_it.hem, cloth.hem)
+  prove every at, group in cloth.pieces.groups { with_it.batches[at] == without.batches[at] } by {
+    woven_is_unique(cloth, without.batches[at].each, with_it.batches[at].each, group.length)
+  }
+}

@@ -183,3 +183,32 @@ proof fn end_will_do(cloth: Cloth, figures: Figures, per_unit: Ratio, end: Ratio
   plus_keeps_order(measured, counted, waste, waste)
   order_carries(cut, measured.plus(waste), counted.plus(waste))
 }
+
+proof fn same_stretch(a: Stretch, b: Stretch) {
+  require span_of(a) == span_of(b)
+  claim a == b
+
+  a.picks.equals_by_value(b.picks)
+  a.hundredths.equals_by_value(b.hundredths)
+}
+
+proof fn plan_ignores_the_option(cloth: Cloth) {
+  spec plan = plan_for(cloth)
+  spec other = plan_for(with_option(cloth))
+
+  claim other.threading == plan.threading
+  claim other.layout == Layout { ..plan.layout, from_waste: other.layout.from_waste }
+  claim other.weft == plan.weft
+
+  parts_ignore_the_option(cloth, figures_of(plan.layout), figures_of(other.layout))
+  same_stretch(plan.layout.sample, other.layout.sample)
+  same_stretch(plan.layout.fringe, other.layout.fringe)
+  same_stretch(plan.layout.hem, other.layout.hem)
+  prove every at, run in plan.layout.runs { other.layout.runs[at] == run } by {
+    prove figures_of(plan.layout).batches[at] == figures_of(other.layout).batches[at]
+    same_stretch(run.each, other.layout.runs[at].each)
+  }
+
+  prove plan.layout.runs == other.layout.runs
+  plan.weft.picks.equals_by_value(other.weft.picks)
+}
