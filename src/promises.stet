@@ -210,3 +210,43 @@ pub proof fn option_changes_nothing_else(cloth: Cloth, unit: Unit) {
   plan_ignores_the_option(cloth)
   rows_gain_remark(unit, cloth, plan_for(cloth), plan_for(changed))
 }
+
+// It never makes an end longer. If the waste has room for the fringes that come out of it, an end
+// is shorter by just their printed length. If it hasn't, an end holds the parts and nothing more.
+pub proof fn option_never_lengthens_an_end(cloth: Cloth, unit: Unit) {
+  spec changed = with_option(cloth)
+  spec before = rows(cloth, plan_for(cloth), unit)
+  spec printed = rows(changed, plan_for(changed), unit)
+
+  require not cloth.fringe_in_waste
+
+  claim length_in(beside(before, 6, "Length of an end"), unit) is some(was)
+    and length_in(beside(printed, 6, "Length of an end"), unit) is some(end_length)
+    and figures_in(printed, unit) is some(figures)
+    and was.is_at_least(end_length)
+    and is_shortened(changed, figures, was, end_length)
+
+  report_has_the_plan(cloth, unit)
+  report_has_the_plan(changed, unit)
+  plan_shortens_the_end(cloth)
+  if length_in(beside(before, 6, "Length of an end"), unit) is some(was)
+      and length_in(beside(printed, 6, "Length of an end"), unit) is some(end_length) {
+    printed_ends_agree(
+      changed,
+      figures_of(plan_for(changed).layout),
+      exact(plan_for(cloth).warp.end_length),
+      exact(plan_for(changed).warp.end_length),
+      was,
+      end_length,
+    )
+  }
+}
+
+spec fn is_shortened(cloth: Cloth, figures: Figures, was: Ratio, end_length: Ratio) -> Bool {
+  outer = Ratio { top: fringes_from_waste(cloth) * figures.fringe.hundredths, bottom: 100 }
+  if exact(cloth.waste).is_at_least(outer) {
+    end_length.equals(was.minus(outer))
+  } else {
+    end_length.equals(figures.length())
+  }
+}

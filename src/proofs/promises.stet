@@ -212,3 +212,51 @@ proof fn plan_ignores_the_option(cloth: Cloth) {
   prove plan.layout.runs == other.layout.runs
   plan.weft.picks.equals_by_value(other.weft.picks)
 }
+
+proof fn plan_shortens_the_end(cloth: Cloth) {
+  spec other = plan_for(with_option(cloth))
+  spec was = exact(plan_for(cloth).warp.end_length)
+  spec end = exact(other.warp.end_length)
+
+  require not cloth.fringe_in_waste
+
+  claim was.is_at_least(end)
+  claim is_shortened(with_option(cloth), figures_of(other.layout), was, end)
+
+  parts_ignore_the_option(cloth, figures_of(plan_for(cloth).layout), figures_of(other.layout))
+  prove figures_of(other.layout).hundredths() == figures_of(plan_for(cloth).layout).hundredths()
+  figures = figures_of(other.layout)
+  ends_differ(exact(cloth.waste), figures.hundredths(), figures.from_waste, was.top, end.top)
+}
+
+spec fn holds(end: Int, parts: Int, from_waste: Int, waste: Ratio) -> Bool {
+  end >= parts
+    and Ratio { top: end, bottom: 100 }.is_at_least(
+      Ratio { top: parts - from_waste, bottom: 100 }.plus(waste)
+    )
+}
+
+// All but the waste are in hundredths, and each end is the shortest that holds what it has to.
+proof fn ends_differ(waste: Ratio, parts: Int, outer: Int, was: Int, end: Int) {
+  require outer >= 0, holds(was, parts, 0, waste), not holds(was - 1, parts, 0, waste)
+  require holds(end, parts, outer, waste), not holds(end - 1, parts, outer, waste)
+  claim if waste.is_at_least(Ratio { top: outer, bottom: 100 }) {
+    end == was - outer
+  } else {
+    end == parts
+  }
+}
+
+proof fn printed_ends_agree(
+  cloth: Cloth,
+  figures: Figures,
+  was: Ratio,
+  end: Ratio,
+  was_cut: Ratio,
+  cut: Ratio,
+) {
+  require was.bottom == 100, end.bottom == 100, was_cut.equals(was), cut.equals(end)
+  require was.is_at_least(end), is_shortened(cloth, figures, was, end)
+  claim was_cut.is_at_least(cut)
+  claim is_shortened(cloth, figures, was_cut, cut)
+}
