@@ -101,21 +101,29 @@ last piece come out of the waste. Each end of this scarf would be 121.64 in with
 - Every piece that you asked for is listed, and numbered in weaving order.
 - No piece, hem or fringe washes shorter than you asked, whether you go by its printed length or
   beat its printed picks to the printed picks per unit.
-- Either way, all of them, the sample and the waste fit on an end of the printed length. Whatever
-  the losses are, that's never less than the finished pieces, their hems and the waste together.
+- Either way, all of them and the sample fit on an end of the printed length, however small the waste
+  is. The waste fits too, and shares its warp only with the fringes that the report says are from
+  it. Without `--fringe-in-waste`, there are none of those.
+- Whatever the losses are, an end is never less than the finished pieces, their hems and the waste
+  together.
 - The warp yarn is enough to cut every end to the printed length.
 - The weft picks are those of every piece, hem and sample together.
 - The weft total says that it assumes a balanced weave when, and only when, you gave no picks.
 - With that remark or without it, the weft yarn takes every pick across all of the ends, at the sett
   that you gave.
+- `--fringe-in-waste` changes no row but the warp yarn, the length of an end and the fringe's, which
+  only gains its remark.
+- It never makes an end longer. An end is shorter by just two printed fringes, or one after a sample,
+  if the waste has room for that. If it hasn't, an end is just as long as all of the parts.
 
 **The plan is exact** (src/plan.stet):
 - The widths, on the loom and finished, are exactly those of that many ends.
 - The sample, a hem and each piece have the fewest picks that reach their length, and the fewest
   hundredths of an inch or cm that hold those picks. A fringe has no picks, and the fewest
   hundredths that give it after shrinkage (src/figures.stet).
-- An end is the fewest hundredths that hold every part and the waste, and the warp total is that
-  much for every end. The weft total is one crossing for each pick.
+- An end is the fewest hundredths that hold every part and the waste, where a fringe that's from the
+  waste may overlap it. The warp total is that much for every end, and the weft total is one crossing
+  for each pick.
 - The warp is never narrower on the loom than the cloth should be.
 
 **The report says what the plan does** (src/report.stet). Beside their own labels, the ends and the
@@ -144,7 +152,7 @@ with 0 has printed that report and nothing else, and refused options get no repo
   hem, fringe and sample to 0, and how `--repeat` and `--unit` are read.
 - Lining the rows up as a table, the remark in brackets after the ends, the words after a part's
   picks, and leaving out the row of a part that's 0.
-- That the last one counts, if an option is given twice.
+- That the last one counts, if an option is given twice, and that `--fringe-in-waste` may be repeated.
 - The help, the messages, and the exit codes for a refusal and for a report that can't be written.
 
 One test covers the first two together: it draws cloths, written in every form, and compares the
