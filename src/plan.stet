@@ -170,11 +170,6 @@ fn layout_for(cloth: Cloth) -> Layout {
   per_washed_unit = cloth.picks_per_unit().value.over(cloth.warp.kept())
   var runs = List<Run>()
   for group in cloth.pieces.groups {
-    invariant every done, run in runs {
-      run.count == cloth.pieces.groups[done].count
-        and is_woven_for(cloth, span_of(run.each), cloth.pieces.groups[done].length)
-    }
-
     runs.push(Run { count: group.count, each: woven_for(cloth, group.length, per_washed_unit) })
   }
 

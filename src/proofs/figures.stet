@@ -168,6 +168,23 @@ proof fn woven_is_unique(cloth: Cloth, a: Span, b: Span, wanted: Fraction) {
   more_picks_give_more(cloth, b.picks, a.picks - 1, exact(wanted))
 }
 
+proof fn sample_is_unique(cloth: Cloth, a: Span, b: Span) {
+  spec per_unit = exact(cloth.picks_per_unit().value)
+
+  require is_sample_for(cloth, a), is_sample_for(cloth, b)
+
+  claim a == b
+
+  // Both have the fewest picks that reach the sample's length, so they fill the same warp.
+  prove a.picks == b.picks
+  prove whole(a.picks).over(per_unit) == whole(b.picks).over(per_unit)
+}
+
+proof fn fringe_is_unique(cloth: Cloth, a: Span, b: Span) {
+  require is_fringe_for(cloth, a), is_fringe_for(cloth, b)
+  claim a == b
+}
+
 // Only one set of parts is right for a cloth, and --fringe-in-waste has no say in it.
 pub proof fn parts_ignore_the_option(cloth: Cloth, without: Figures, with_it: Figures) {
   require without.are_for(cloth), with_it.are_for(with_option(cloth))
@@ -176,6 +193,8 @@ pub proof fn parts_ignore_the_option(cloth: Cloth, without: Figures, with_it: Fi
   claim with_it.hem == without.hem
   claim with_it.batches == without.batches
 
+  sample_is_unique(cloth, without.sample, with_it.sample)
+  fringe_is_unique(cloth, without.fringe, with_it.fringe)
   woven_is_unique(cloth, without.hem, with_it.hem, cloth.hem)
   prove every at, group in cloth.pieces.groups { with_it.batches[at] == without.batches[at] } by {
     woven_is_unique(cloth, without.batches[at].each, with_it.batches[at].each, group.length)

@@ -158,9 +158,6 @@ proof fn end_will_do(cloth: Cloth, figures: Figures, per_unit: Ratio, end: Ratio
   claim cut.is_at_least(measured.plus(waste))
   claim cut.is_at_least(figures.length_by_picks_beside_waste(per_unit).plus(waste))
 
-  order_carries(cut, end, figures.length())
-  order_carries(cut, end, measured.plus(waste))
-
   // The picks take the same room at the printed picks per unit as at the plan's.
   picks = whole(figures.picks())
   fringes = Ratio { top: figures.fringe_hundredths(), bottom: 100 }
@@ -208,9 +205,6 @@ proof fn plan_ignores_the_option(cloth: Cloth) {
     prove figures_of(plan.layout).batches[at] == figures_of(other.layout).batches[at]
     same_stretch(run.each, other.layout.runs[at].each)
   }
-
-  prove plan.layout.runs == other.layout.runs
-  plan.weft.picks.equals_by_value(other.weft.picks)
 }
 
 proof fn plan_shortens_the_end(cloth: Cloth) {

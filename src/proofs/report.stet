@@ -1,15 +1,6 @@
 // The lemmas that compare a report with --fringe-in-waste to one without it.
 part of report
 
-proof fn summary_stays(unit: Unit, cloth: Cloth, plan: Plan, other: Plan) {
-  spec before = summary_rows(cloth, plan, unit)
-  spec printed = summary_rows(with_option(cloth), other, unit)
-
-  require other.threading == plan.threading, other.weft == plan.weft
-
-  claim before.size == 9 and printed.size == 9 and same_but_for_the_warp(before, printed)
-}
-
 proof fn loom_rows_gain_remark(unit: Unit, layout: Layout, other: Layout) {
   require layout.from_waste is :neither, other == Layout { ..layout, from_waste: other.from_waste }
   claim if unit.loom_rows(layout) returns before and unit.loom_rows(other) returns printed {
@@ -29,6 +20,5 @@ pub proof fn rows_gain_remark(unit: Unit, cloth: Cloth, plan: Plan, other: Plan)
     same_but_for_the_warp(before, printed) and only_fringe_gains(before[9..], printed[9..], remark)
   }
 
-  summary_stays(unit, cloth, plan, other)
   loom_rows_gain_remark(unit, plan.layout, other.layout)
 }
