@@ -95,67 +95,72 @@ last piece come out of the waste. Each end of this scarf would be 121.64 in with
   fringe's length unwoven wherever one comes out of it.
 
 ## What's proved
-**If you go by the report's figures,** for every cloth and in both units (src/promises.stet):
+These hold for every cloth, in both units. The last two sections say what they leave out.
+
+**If you go by the report's figures** (src/promises.stet):
 - The ends make whole repeats, the cloth is at least as wide as you asked, and with one repeat less
   it wouldn't be.
 - Every piece that you asked for is listed, and numbered in weaving order.
-- No piece, hem or fringe washes shorter than you asked, whether you go by its printed length or
-  beat its printed picks to the printed picks per unit.
-- Either way, all of them and the sample fit on an end of the printed length, however small the waste
-  is. The waste fits too, and shares its warp only with the fringes that the report says are from
-  it. Without `--fringe-in-waste`, there are none of those.
-- Whatever the losses are, an end is never less than the finished pieces, their hems and the waste
-  together.
+- No piece, hem or fringe washes shorter than you asked. You can measure the printed lengths, or
+  count the printed picks at the printed picks per inch or cm.
+- Either way, the pieces, hems, fringes, sample and waste add up to no more than the printed length
+  of an end. A fringe that the report says is from the waste may overlap the waste, and nothing else
+  may. Without `--fringe-in-waste`, no fringe does.
+- An end is never less than the finished pieces, their hems and the waste together.
 - The warp yarn is enough to cut every end to the printed length.
-- The weft picks are those of every piece, hem and sample together.
-- The weft total says that it assumes a balanced weave when, and only when, you gave no picks.
-- With that remark or without it, the weft yarn takes every pick across all of the ends, at the sett
-  that you gave.
-- `--fringe-in-waste` changes no row but the warp yarn, the length of an end and the fringe's, which
-  only gains its remark.
-- It never makes an end longer. An end is shorter by just two printed fringes, or one after a sample,
-  if the waste has room for that. If it hasn't, an end is just as long as all of the parts.
+- The weft picks are those of every piece, hem and sample together, and the weft yarn takes each
+  pick across all of the ends, at the sett that you gave.
+- The weft total says that it assumes a balanced weave when, and only when, you gave no `--picks`.
 
-**The plan is exact** (src/plan.stet):
-- The widths, on the loom and finished, are exactly those of that many ends.
-- The sample, a hem and each piece have the fewest picks that reach their length, and the fewest
-  hundredths of an inch or cm that hold those picks. A fringe has no picks, and the fewest
-  hundredths that give it after shrinkage (src/figures.stet).
-- An end is the fewest hundredths that hold every part and the waste, where a fringe that's from the
-  waste may overlap it. The warp total is that much for every end, and the weft total is one crossing
-  for each pick.
-- The warp is never narrower on the loom than the cloth should be.
+**`--fringe-in-waste` never makes an end longer** (src/promises.stet):
+- It changes only the warp yarn, the length of an end and the remark on the fringe's row.
+- It takes two printed fringes off an end, or one if there's a sample. If the waste is less than
+  that, the end is just the pieces, hems, fringes and sample, with nothing extra for tying on.
 
-**The report says what the plan does** (src/report.stet). Beside their own labels, the ends and the
-picks are the plan's, and the two totals, the two widths and the length of an end are rounded up by
-less than a hundredth of the unit that's shown. That includes converting to yards or meters. The picks
-per unit are the text that was read for them, or else for the sett, character for character. Each
-part's length and picks are exactly the plan's.
+**The figures are exact, apart from rounding up** (src/plan.stet, src/figures.stet and src/report.stet):
+- The sample, each hem and each piece get the fewest picks that reach their length. The length shown
+  is the warp that those picks fill.
+- A fringe takes no picks, and is just long enough to give its length after shrinkage.
+- An end is just long enough for all of those, as they're printed, and the waste.
+- The warp yarn is that length for every end, and the weft yarn is one crossing for each pick.
+- Both widths are those of the printed number of ends, and the width on the loom is never less than
+  the width that you asked for.
+- Printing a length, width or total rounds it up by less than a hundredth of the unit that's shown.
+- The picks per inch or cm are shown just as you wrote them, or else as you wrote the sett.
 
-**A number is read at its written value** (src/numerals.stet gives the forms). Every size, density
-or waste in one of those forms is read exactly, and any other text is refused. The same holds for a
-loss, which is also refused at 100% or more. The groups of `--length` are read exactly and in order,
-and they're refused if one is miswritten or there are over 1000 pieces (src/pieces.stet).
+**A number is read at its written value** (src/numerals.stet):
+- Every length, sett, `--picks` and loss in one of the forms above is read exactly, and any other
+  text is refused. So is a loss of 100% or more.
+- The groups of `--length` are read exactly and in order. They're refused if one is miswritten or
+  there are over 1000 pieces (src/pieces.stet).
 
-**Every accepted cloth gets its report** (src/main.stet). No command line crashes the program, and
-reading a number, planning and wording the report always finish. A run that plans a cloth and exits
-with 0 has printed that report and nothing else, and refused options get no report.
+**Every accepted cloth gets its report, unless it can't be written** (src/main.stet):
+- No command line crashes the program, and reading the numbers and working out the report always
+  finish.
+- Apart from `--help`, a run that exits with 0 has printed that report and nothing else. Refused
+  options get no report.
 
 ## Where the proofs stop
-- They leave out running out of memory, or of stack in the `big` library. A script tries the longest
+- They count the waste as one total. With `--fringe-in-waste`, they don't show that the front and the
+  back each have room for their fringe, and if one hasn't, your cloth can come out short. Add what it
+  lacks to `--waste`: for a fringe of 6.53 in and only 4 in of waste at the front, add 2.53.
+- They take the weaving to be as NOTES.md describes, with no yarn for selvedges.
+- They leave out running out of memory, or of stack on very long numbers. A script tries the longest
   numbers that a command line can hold.
 - They rely on the claims of Stet's own libraries, such as `big`'s arithmetic.
-- They take the weaving to be as NOTES.md describes, with no yarn for selvedges.
 
 ## What's only tested
-- That each option reaches the right part of the cloth, that `--unit` defaults to inches and the
-  hem, fringe and sample to 0, and how `--repeat` and `--unit` are read.
-- Lining the rows up as a table, the remark in brackets after the ends, the words after a part's
-  picks, and leaving out the row of a part that's 0.
+- That each option is used for the right thing, such as `--hem` for the hem, which the rules above
+  rely on.
+- How `--repeat` and `--unit` are read, and that the unit defaults to inches and the hem, fringe and
+  sample to 0.
+- The report's layout: lining the rows up, the "(36 repeats of 8)" after the ends, the words "each"
+  and "plus hems", and leaving out the row of a part that's 0.
 - That the last one counts, if an option is given twice, and that `--fringe-in-waste` may be repeated.
 - The help, the messages, and the exit codes for a refusal and for a report that can't be written.
 
-One test covers the first two together: it draws cloths, written in every form, and compares the
+One test covers the first three together: it draws cloths, written in every form, and compares the
 command's whole output with that of a plain model (src/model.tests).
 
-That the width, a piece's length, a density or a repeat is above 0 is checked on every run, as its option is read.
+That the width, each piece's length, the sett, `--picks` and `--repeat` are above 0 is checked on
+every run, as the options are read.
