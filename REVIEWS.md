@@ -32,3 +32,37 @@ the scarf in README.md: `--length 70 --waste 24 --fringe 6 --fringe-in-waste`.
 3. **Nothing is added for selvedges, and only the closing part of README.md says so.** The scarf's
    warp yarn is for exactly 184 ends. Two floating selvedges take another 6.04 yd, and there's no
    margin. Should the help say so?
+
+## 2027-01-06, at 976f5fc, a second look: no bug found
+
+### What was tried, on the built program
+- The shape of the command line, in about 90 ways: `--name=value`, empty and forgotten values, `--`,
+  shortened and misspelled options, an unquoted `12 1/2` or `60 + 28`, pasted dashes, `12½`, `1,000`,
+  and `--repeat` as `010`, `0x10` or `8.0`. Each was read as documented or refused with exit code 2.
+  Leaving out any required option names it.
+- Runs compared with each other, with no model: 500 drawn cloths, in 7,500 runs. The order of the
+  options doesn't matter, and splitting or shuffling the groups changes no total. More width, pieces,
+  waste, hem, fringe, sample or loss never lowers a total. The same cloth in inches and in cm has the
+  same ends and picks, and the same end and weft to within rounding. The owner's 22 cases all pass.
+- A 50 KB report arrives whole through a slow pipe, blocking or not, and is the same with an empty
+  environment or other locale settings. A file that's cut short partway gives exit code 1 and a message.
+- Two roundings that NOTES.md names, and neither leaves a weaver short. The scarf's weft is 0.11 yd
+  under its picks times the printed width, but covers the true width. Asking for the printed width of
+  20.07 in, in place of 20, takes one more repeat.
+
+### Gaps for the owner to decide
+The tickets ask for both rules, so they aren't bugs. The three gaps above are still open. The examples
+are the first command in README.md, with another `--length`.
+
+1. **A second `--length` drops the pieces of the first, with no warning.** `--length 4x28 --length 60`
+   is a natural way to ask for four towels and a runner. It plans only the runner: an end of 96.5 in
+   and 772 yd of warp, where `--length 4x28+60` needs 231.86 in and 1854.88 yd. The only sign is that
+   the towels have no row. The help doesn't say that the last one counts, and README.md says so only
+   under "What's only tested". Should a second `--length` be refused, or should the help say so?
+2. **The lengths to weave assume that take-up shows only once the cloth is off the loom.** They're
+   lengths of warp, before take-up. But the help says that they're "measured on the loom", and also
+   that take-up is "lost in weaving". A weaver whose cloth has taken up already when it's measured
+   weaves each piece too long, and runs out of warp. With `--length 4x28+60`, the 207.86 in of warp
+   for the pieces then makes at worst 187.07 in of cloth. Four towels measured to 33.84 in leave a
+   runner that washes to 47.6 in, and not 60. That's worked out on paper from the report. Should the
+   help say to measure under tension, and to count as take-up only what's lost after that?
