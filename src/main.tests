@@ -18,8 +18,12 @@ const scarf: List<Text> = [
 
 fn with_tool(scene: fn()) { scenarios.run(main, autostart: false, scene) }
 
-// An option in `changes` replaces the scarf's own.
-fn run_scarf(changes: Str = "") -> CommandResult { run_command("{scarf.join(" ")} {changes}") }
+// An option in `changes` replaces the scarf's own, by coming after it. A --length takes its place.
+fn run_scarf(changes: Str = "") -> CommandResult {
+  kept =
+    scarf.filter(option => not (option.starts_with("--length") and changes.contains("--length")))
+  run_command("{kept.join(" ")} {changes}")
+}
 
 fn refusal(message: Str) -> CommandResult {
   CommandResult { exit_code: 2, stderr: "sett: {message} (see --help)\n" }
@@ -400,7 +404,8 @@ test "with --fringe-in-waste, both of them come out of it" with scenarios {
 
 test "fringes between pieces still count, a sample of 0 is none, and twice is as once"
     with scenarios {
-  options = "--fringe-in-waste {fringed} --length 2x70+50 --sample 0 --fringe-in-waste"
+  options = "--fringe-in-waste --width 10 --length 2x70+50 --sett 15 --picks 14 --fringe 6 "
+    + "--sample 0 --fringe-in-waste"
   stdout = """
     Warp ends         184 (23 repeats of 8)
     Warp yarn         1429.63 yd

@@ -18,11 +18,13 @@ expect_text() {
   grep -qF -- "$2" "$1" || { echo "expected '$2' in $1, but got: $(cat "$1")"; exit 1; }
 }
 
-# Plans a scarf. An option that's given here replaces the scarf's own.
-scarf() {
-  "$PROGRAM" --width 20 --length 60 --sett 12 --repeat 8 --waste 24 \
+# Plans the pieces that --length gives. Any other option that's given here replaces the one below.
+cloth() {
+  "$PROGRAM" --width 20 --sett 12 --repeat 8 --waste 24 \
     --warp-take-up 10% --warp-shrinkage 8% --weft-take-up 5% --weft-shrinkage 10% "$@"
 }
+
+scarf() { cloth --length 60 "$@"; }
 
 expect_exit 0 scarf
 expect_text out '288 (36 repeats of 8)'
@@ -52,7 +54,7 @@ expect_text out '296 (37 repeats of 8)'
 # a hair under a round one, which leaves the figures easy to check: 12 picks that fill a hair over 3,
 # and 1 of waste.
 nines=$(printf '%0131000d' 0 | tr 0 9)
-expect_exit 0 scarf --width "8.$nines" --length "0.74$nines" --sett "1.$nines" --picks "3.$nines" \
+expect_exit 0 cloth --width "8.$nines" --length "0.74$nines" --sett "1.$nines" --picks "3.$nines" \
   --waste "0.$nines" --warp-take-up "49.$nines%" --warp-shrinkage "49.$nines%" \
   --weft-take-up "49.$nines%" --weft-shrinkage "49.$nines%"
 expect_text out 'Warp ends         72 (9 repeats of 8)'
@@ -66,7 +68,7 @@ expect_text out 'Weft yarn         12.01 yd'
 pieces=0.74$(printf '%0120d' 0 | tr 0 9)
 pieces=$(yes "$pieces" | head -n 1000 | paste -s -d + -)
 largest() {
-  scarf --width "8.$nines" --length "$pieces" --sett "1.$nines" --picks "3.$nines" \
+  cloth --width "8.$nines" --length "$pieces" --sett "1.$nines" --picks "3.$nines" \
     --waste "0.$nines" --warp-take-up "49.$nines%" --warp-shrinkage "49.$nines%" \
     --weft-take-up "49.$nines%" --weft-shrinkage "49.$nines%" \
     --hem "0.24$nines" --fringe "0.49$nines" --sample "1.$nines" "$@"
@@ -79,5 +81,5 @@ expect_exit 0 largest --fringe-in-waste
 expect_text out 'Length of an end  7032.01 in'
 expect_text out 'Each fringe       1 in (last from the waste)'
 
-expect_exit 2 scarf --length "1${zeros}x28"
+expect_exit 2 cloth --length "1${zeros}x28"
 expect_text err '--length'
