@@ -510,9 +510,27 @@ test "fringes that are longer than the waste keep their full length" with scenar
   })
 }
 
-test "a second --length replaces the first, and doesn't add pieces" with scenarios {
+const only_one_length = "--length can be given only once: join the pieces with +, as in 4x28+60"
+
+test "a second --length is refused, even if it's the same or miswritten" with scenarios {
+  options = each(
+    "--length 4x28 --length 60",
+    "--length 1000x4 --length 60",
+    "--length=60 --hem 1 --length 60",
+    "--length 4x --length 60",
+    "--length 60 --length 0",
+  )
+  with_tool(() => { expect run_scarf(options) == refusal(only_one_length) })
+}
+
+// The help, with its lines run together.
+fn help() -> Text { run_command("--help").stdout.words().list().join(" ") }
+
+test "the help says what happens to an option that's given twice" with scenarios {
   with_tool(() => {
-    expect run_scarf("--length 1000x4 --length 60") == run_scarf()
+    expect help().contains("A second --length is refused, so join the pieces with +.")
+    expect help().contains("If any other option is given twice, the last one counts.")
+    expect run_scarf("--length 4x28 --length 60 --help") == run_command("--help")
   })
 }
 
