@@ -1,7 +1,7 @@
 // These tests run the real main on a simulated machine. Their fixed figures were worked out by
 // hand.
 import server/scenarios { CommandResult, run_command }
-import ./model { Request }
+import ./model { Request, written_groups }
 
 // The four losses differ, so that mixing up the warp's and the weft's would show.
 const scarf: List<Text> = [
@@ -521,6 +521,49 @@ test "a second --length is refused, even if it's the same or miswritten" with sc
     "--length 60 --length 0",
   )
   with_tool(() => { expect run_scarf(options) == refusal(only_one_length) })
+}
+
+// One --length, and how many of the other options come before it.
+data GivenLength { groups: model.Groups, has_equals_sign: Bool, place: u8 }
+
+type GivenLengths = List<GivenLength> where 1 <= it.size <= 4
+
+test "no piece on the command line is left out of a report" (
+  request: Request,
+  lengths: GivenLengths,
+) with scenarios {
+  var options = request.other_options()
+  for length in lengths {
+    joint = if length.has_equals_sign { "=" } else { " " }
+    options.insert(
+      Int(length.place) % (options.size + 1),
+      "--length{joint}'{written_groups(length.groups)}'",
+    )
+  }
+
+  expected = if lengths is [only] {
+    CommandResult { stdout: Request { ..request, groups: only.groups }.report() }
+  } else {
+    refusal(only_one_length)
+  }
+
+  with_tool(() => { expect run_command(options.join(" ")) == expected })
+}
+
+test "of any other option that's given twice, the last one counts" (request: Request)
+    with scenarios {
+  // Each option that the request gives comes first with another value.
+  earlier = request.arguments().words().filter_map(word => match word {
+    "--length" | "--fringe-in-waste" => none
+    "--repeat" => "--repeat 61"
+    "--unit" => "--unit cm"
+    else => if word.starts_with("--") { "{word} 1/17" } else { none }
+  })
+
+  with_tool(() => {
+    expect run_command("{earlier.join(" ")} {request.arguments()}")
+      == CommandResult { stdout: request.report() }
+  })
 }
 
 // The help, with its lines run together.

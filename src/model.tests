@@ -104,14 +104,20 @@ fn Group.written(self) -> Text {
   if @count is some(count) { "{count}x{@length.written()}" } else { @length.written() }
 }
 
+pub fn written_groups(groups: Groups) -> Text { groups.map(group => group.written()).join("+") }
+
 fn optional(name: Str, value: Number?) -> Text {
   if value is some(number) { "{name} '{number.written()}'" } else { "" }
 }
 
 pub fn Request.arguments(self) -> Text {
-  length = @groups.map(group => group.written()).join("+")
+  (@other_options() + ["--length '{written_groups(@groups)}'"]).join(" ")
+}
+
+// All but --length.
+pub fn Request.other_options(self) -> List<Text> {
   [
-    "--width '{@width.written()}' --length '{length}' --sett '{@sett.written()}'",
+    "--width '{@width.written()}' --sett '{@sett.written()}'",
     "--repeat {@repeat} --waste '{@waste?.written() else "0"}'",
     "--warp-take-up {@warp_take_up.written()} --warp-shrinkage {@warp_shrinkage.written()}",
     "--weft-take-up {@weft_take_up.written()} --weft-shrinkage {@weft_shrinkage.written()}",
@@ -121,7 +127,7 @@ pub fn Request.arguments(self) -> Text {
     if @fringe_in_waste { "--fringe-in-waste" } else { "" },
     optional("--sample", @sample),
     if @system is :unstated { "" } else { "--unit {@system.name}" },
-  ].join(" ")
+  ]
 }
 
 // The least count of steps that reaches the goal, which is above 0.
