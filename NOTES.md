@@ -28,6 +28,7 @@
 12. `--fringe-in-waste` changes nothing in the report but the length of an end, the warp yarn and the
     remark on the fringe's row.
 13. `--fringe-in-waste` never makes an end longer.
+14. No piece that I put on the command line is left out of a report.
 
 ## Other rules
 - Shrinkage is a share of what's left after take-up, so two losses of 10% leave 81%.
@@ -52,4 +53,5 @@
 - The finished width is printed rounded up, so it never looks narrower than was asked for. Asking
   for that printed width can take another repeat.
 - A loss with no % sign is a plain fraction: `0.5` is 50%, and `10` is refused.
-- If an option is given twice, the last one counts.
+- If a second `--length` isn't the only mistake on a command line, it's the one that's reported.
+  `--help` still prints the help.

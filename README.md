@@ -32,6 +32,9 @@ to its printed length. The totals have no safety margin beyond that. The picks p
 just as you wrote them. The exit code is 2 for a missing or senseless number, and 1 if the report
 can't be written.
 
+A second `--length` is refused with exit code 2, even if it's the same, so join the pieces with `+`.
+If any other option is given twice, the last one counts.
+
 ## Several pieces on one warp
 `--length` takes groups joined by `+`, in weaving order. A group is a length, or a count, `x` and a
 length, as in `4x28` or `'3x32 1/2'`. Each length is after washing, without hems or fringe. There
@@ -156,7 +159,9 @@ These hold for every cloth, in both units. The last two sections say what they l
   sample to 0.
 - The report's layout: lining the rows up, the "(36 repeats of 8)" after the ends, the words "each"
   and "plus hems", and leaving out the row of a part that's 0.
-- That the last one counts, if an option is given twice, and that `--fringe-in-waste` may be repeated.
+- Noticing a second `--length`, so that no piece on the command line is left out of a report.
+- That the last one counts, if another option is given twice, and that `--fringe-in-waste` may be
+  repeated.
 - The help, the messages, and the exit codes for a refusal and for a report that can't be written.
 
 One test covers the first three together: it draws cloths, written in every form, and compares the

@@ -13,6 +13,8 @@ import ./report { Unit, report }
 // For several pieces on one warp, join groups with +, in weaving order, up to 1000 pieces in all.
 // Four towels of 28 and then a runner of 60, all hemmed, with a sample first, are
 // --length 4x28+60 --hem 1 --sample 6. A piece's length leaves out its hems and fringe.
+// A second --length is refused, so join the pieces with +.
+// If any other option is given twice, the last one counts.
 // A scarf of 70, whose fringes of 6 are the warp that's tied on and left over, is
 // --length 70 --fringe 6 --fringe-in-waste. That shortens each end, by no more than the waste.
 // The report ends with what to weave, as it's measured on the loom.
@@ -81,6 +83,29 @@ fn Options.cloth(self) -> Cloth {
   }
 }
 
+// `cli` keeps only the last use of an option, which for --length would lose pieces. It could list
+// them all, but its help would then say that --length can be repeated. So they're counted here.
+fn repeats_length() -> Bool {
+  Env.args().count(word => word == "--length" or word.starts_with("--length=")) > 1
+}
+
+// For --help, this prints the help and ends the program.
+fn read_options() -> Options {
+  // The options are those that `cli` read, and they're refused only by it or for a second --length.
+  claim if succeeds { cli.read<Options>(_, _, _, _, _) returned result }
+  claim fails == (cli.read<Options>(_, _, _, _, _) failed or repeats_length returned true)
+  claim if succeeds { repeats_length returned false }
+
+  repeated =
+    cli.invalid("sett", "--length can be given only once: join the pieces with +, as in 4x28+60")
+  options = cli.read<Options>("sett") catch e {
+    fail if repeats_length() { repeated } else { e }
+  }
+
+  if repeats_length() { fail repeated }
+  options
+}
+
 fn main() -> u8 {
   // No command line can crash it. The exception is for `big`, which splits a long number in halves
   // by recursion. test/run.sh tries that on the longest numbers that a command line can hold.
@@ -88,22 +113,22 @@ fn main() -> u8 {
 
   // A run that succeeds has printed the report for the options that it read, and nothing else.
   claim if result == 0 {
-    any cli.read<Options>(_, _, _, _, _) returned options {
+    any read_options returned options {
       cloth = options.cloth()
       io.printed() == report(cloth, plan_for(cloth), options.unit.meaning).bytes
     }
   }
 
   // Options that were accepted get their report unless it can't be written, and no others do.
-  claim after cli.read<Options>(_, _, _, _, _) returned _ { io.write_stdout called }
-  claim result == 0 or cli.read<Options>(_, _, _, _, _) failed or io.write_stdout failed
-  claim before io.write_stdout(_) { cli.read<Options>(_, _, _, _, _) returned _ }
+  claim after read_options returned _ { io.write_stdout called }
+  claim result == 0 or read_options failed or io.write_stdout failed
+  claim before io.write_stdout(_) { read_options returned _ }
 
   // Nothing reaches standard output by another route, except what `cli` prints itself.
   claim never uses Console except [cli.read, cli.report, io.write_stdout]
 
-  // For --help, `read` prints the help and ends the program, so the claims on `result` don't apply.
-  options = cli.read<Options>("sett") catch e { return cli.report(e) }
+  // For --help, the program ends here, so the claims on `result` don't apply.
+  options = read_options() catch e { return cli.report(e) }
   cloth = options.cloth()
   io.write_stdout(report(cloth, plan_for(cloth), options.unit.meaning)) catch e {
     return io.report(1, "sett: the output is incomplete: {e}")

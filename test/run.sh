@@ -33,6 +33,9 @@ expect_text out '772 yd'
 expect_exit 2 scarf --sett 0
 expect_text err 'has to be more than 0'
 
+expect_exit 2 scarf --length=4x28
+expect_text err 'join the pieces with +'
+
 scarf_to_full_disk() { scarf > /dev/full; }
 expect_exit 1 scarf_to_full_disk
 expect_text err 'the output is incomplete'
