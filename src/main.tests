@@ -395,7 +395,7 @@ test "with --fringe-in-waste, both of them come out of it" with scenarios {
     Length of an end  108.58 in
     Weft picks        1184 (14 per in)
 
-    Each fringe       6.53 in (first and last from the waste)
+    Each fringe       6.53 in (first and last from the waste; assumes that much at front and back)
     Piece 1           84.58 in (1184 picks)
 
     """
@@ -416,7 +416,7 @@ test "fringes between pieces still count, a sample of 0 is none, and twice is as
     Length of an end  279.71 in
     Weft picks        3214 (14 per in)
 
-    Each fringe       6.53 in (first and last from the waste)
+    Each fringe       6.53 in (first and last from the waste; assumes that much at front and back)
     Pieces 1-2        84.58 in (1184 picks) each
     Piece 3           60.43 in (846 picks)
 
@@ -438,7 +438,7 @@ test "after a sample, only the last fringe comes out of the waste" with scenario
     Weft picks        5422 (24 per in)
 
     Sample            6 in (144 picks)
-    Each fringe       2.18 in (last from the waste)
+    Each fringe       2.18 in (last from the waste; assumes that much at the back)
     Each hem          1.21 in (29 picks)
     Pieces 1-4        33.84 in (812 picks) each, plus hems
     Piece 5           72.5 in (1740 picks), plus hems
@@ -460,11 +460,57 @@ test "fringes come out of a waste that isn't in hundredths, in centimeters" with
     Length of an end  284.17 cm
     Weft picks        1305 (6 per cm)
 
-    Each fringe       13.59 cm (first and last from the waste)
+    Each fringe       13.59 cm (first and last from the waste; assumes that much at front and back)
     Piece 1           217.5 cm (1305 picks)
 
     """
   with_tool(() => { expect run_scarf(options) == CommandResult { stdout } })
+}
+
+test "a front waste of 4 lacks 2.53 for its fringe, and adding that lengthens the end"
+    with scenarios {
+  options = "{fringed} --fringe-in-waste --waste 26.53"
+  stdout = """
+    Warp ends         184 (23 repeats of 8)
+    Warp yarn         567.9 yd
+    Weft yarn         403.44 yd
+    Finished width    10.26 in
+
+    Width on loom     12.27 in
+    Length of an end  111.11 in
+    Weft picks        1184 (14 per in)
+
+    Each fringe       6.53 in (first and last from the waste; assumes that much at front and back)
+    Piece 1           84.58 in (1184 picks)
+
+    """
+  with_tool(() => { expect run_scarf(options) == CommandResult { stdout } })
+}
+
+test "after a sample, only the back has to hold a fringe" with scenarios {
+  options = "{fringed} --fringe-in-waste --waste 10 --sample 4"
+  stdout = """
+    Warp ends         184 (23 repeats of 8)
+    Warp yarn         537.23 yd
+    Weft yarn         422.52 yd
+    Finished width    10.26 in
+
+    Width on loom     12.27 in
+    Length of an end  105.11 in
+    Weft picks        1240 (14 per in)
+
+    Sample            4 in (56 picks)
+    Each fringe       6.53 in (last from the waste; assumes that much at the back)
+    Piece 1           84.58 in (1184 picks)
+
+    """
+  with_tool(() => { expect run_scarf(options) == CommandResult { stdout } })
+}
+
+test "the help says what to do if a side's waste can't hold its fringe" with scenarios {
+  advice = "If the waste at the front or the back is shorter than the printed fringe that comes "
+    + "out of it, add what it lacks to --waste."
+  with_tool(() => { expect help().contains(advice) })
 }
 
 test "with no fringe, --fringe-in-waste changes nothing" with scenarios {
