@@ -16,9 +16,9 @@ import ./ratio {
   Ratio, exact, factor_changes_sides, order_carries, plus_keeps_order, times_keeps_order, whole,
 }
 import ./reading {
-  beat_in, beside, count_in, density_in, figures_in, length_in, only_fringe_gains,
-  same_but_for_the_warp, says_balanced, waste_remark, without_balanced_remark, yard_or_meter,
-  yarn_in,
+  assumes_back, assumes_front, fringe_remark_in, beat_in, beside, count_in, density_in, figures_in,
+  length_in, only_fringe_gains, same_but_for_the_warp, says_balanced, waste_remark,
+  without_balanced_remark, yard_or_meter, yarn_in,
 }
 import ./report { Unit, rows, rows_gain_remark }
 
@@ -176,6 +176,35 @@ pub proof fn every_part_fits(cloth: Cloth, unit: Unit) {
     plan = plan_for(cloth)
     end_will_do(cloth, figures_of(plan.layout), per_unit, exact(plan.warp.end_length), end_length)
   }
+}
+
+// However the waste is split between the front and the back, every part fits on the printed end, so
+// long as each side has what the fringe's row says that it assumes.
+pub proof fn row_says_what_each_side_needs(cloth: Cloth, unit: Unit, front: Fraction) {
+  spec printed = rows(cloth, plan_for(cloth), unit)
+  spec remark = fringe_remark_in(printed)
+  spec back = exact(cloth.waste).minus(exact(front))
+
+  require back.top >= 0
+
+  claim figures_in(printed, unit) is some(figures)
+    and length_in(beside(printed, 6, "Length of an end"), unit) is some(end_length)
+    and (assumes_front(remark) and not exact(front).is_at_least(figures.fringe.length())
+      or assumes_back(remark) and not back.is_at_least(figures.fringe.length())
+      or end_length.is_at_least(warp_needed(figures, exact(front), back)))
+
+  every_part_fits(cloth, unit)
+}
+
+// The loom can't weave the waste on either side, so only a fringe that's next to it can lie there.
+spec fn warp_needed(figures: Figures, front: Ratio, back: Ratio) -> Ratio {
+  fringe = figures.fringe.length()
+  first_bare = if figures.sample.picks > 0 { whole(0) } else { fringe }
+  figures.length().plus(excess(front, first_bare)).plus(excess(back, fringe))
+}
+
+spec fn excess(waste: Ratio, bare: Ratio) -> Ratio {
+  if waste.is_at_least(bare) { waste.minus(bare) } else { whole(0) }
 }
 
 // The printed weft picks are those of every piece, hem and sample that's listed, and the printed

@@ -146,6 +146,30 @@ pub spec fn unwoven_in(cell: [u8], unit: Unit) -> Span? {
   if span.length().equals(length) { span } else { none }
 }
 
+// What follows the length on the fringe's row, or nothing if there's no such row.
+pub spec fn fringe_remark_in(rows: [List<Text>]) -> [u8] {
+  if rows.size < 9 { [] } else { loom_remark_in(rows[9..]) }
+}
+
+pub spec fn loom_remark_in(rows: [List<Text>]) -> [u8] {
+  (_, after_sample) = first_if(rows, "Sample")
+  if first_if(after_sample, "Each fringe").0 is some(cell) { remark_in(cell) } else { [] }
+}
+
+// The end of a cell, from the space before its first bracket.
+pub spec fn remark_in(cell: [u8]) -> [u8] {
+  if cell.cut('(').1 is some(rest) { " (".bytes + rest } else { [] }
+}
+
+// Whether a remark says that the waste on that side has to be as long as a fringe.
+pub spec fn assumes_front(remark: [u8]) -> Bool {
+  remark.ends_with("; assumes that much at front and back)")
+}
+
+pub spec fn assumes_back(remark: [u8]) -> Bool {
+  assumes_front(remark) or remark.ends_with("; assumes that much at the back)")
+}
+
 // What the fringe's row says if this many fringes come out of the waste.
 pub spec fn waste_remark(fringes: Int) -> [u8] {
   match fringes {
