@@ -5,8 +5,6 @@
   Taking them off in full would leave an end too short for its own pieces and fringes, against rules
   9 and 10. So it takes off only as much as the waste, and the fringe's row keeps its remark. With
   `--waste 10` and two fringes of 6.53, an end is 10 shorter, and not 13.06.
-- Should the waste be given separately for the front and the back? It's one number, so the program
-  takes it that the weaver can leave enough of it at each end for the fringe there.
 
 ## Rules that must always hold
 1. My cloth never comes out narrower than I asked for.
@@ -29,6 +27,8 @@
     remark on the fringe's row.
 13. `--fringe-in-waste` never makes an end longer.
 14. No piece that I put on the command line is left out of a report.
+15. However my waste is split between the front and the back, everything fits on an end, so long as
+    each side has what the fringe's row says that it assumes.
 
 ## Other rules
 - Shrinkage is a share of what's left after take-up, so two losses of 10% leave 81%.

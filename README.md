@@ -86,16 +86,18 @@ last piece come out of the waste. Each end of this scarf would be 121.64 in with
     Length of an end  108.58 in
     Weft picks        1184 (14 per in)
 
-    Each fringe       6.53 in (first and last from the waste)
+    Each fringe       6.53 in (first and last from the waste; assumes that much at front and back)
     Piece 1           84.58 in (1184 picks)
 
 - A sample lies between the front waste and the first piece, so then only the last fringe comes out
-  of the waste, and the row says `(last from the waste)`.
+  of the waste, and the row says `(last from the waste; assumes that much at the back)`.
 - The fringes between pieces are still counted. With no fringe, the option changes nothing.
 - If the fringes that it takes are longer than the waste, they use all of it, and the end is long
   enough for the rest of them.
-- The program doesn't know how your waste is split between the front and the back. Leave at least a
-  fringe's length unwoven wherever one comes out of it.
+- The waste is one number, so the program assumes that each side's waste holds the fringe there, and
+  the row says so. If a side's waste is shorter than the printed fringe that comes out of it, add
+  what it lacks to `--waste`, or your cloth can come out short. For a fringe of 6.53 in and only 4 in
+  of waste at the front, add 2.53.
 
 ## What's proved
 These hold for every cloth, in both units. The last two sections say what they leave out.
@@ -109,6 +111,8 @@ These hold for every cloth, in both units. The last two sections say what they l
 - Either way, the pieces, hems, fringes, sample and waste add up to no more than the printed length
   of an end. A fringe that the report says is from the waste may overlap the waste, and nothing else
   may. Without `--fringe-in-waste`, no fringe does.
+- However your waste is split between the front and the back, the printed lengths fit on the end, so
+  long as each side has what the fringe's row says that it assumes.
 - An end is never less than the finished pieces, their hems and the waste together.
 - The warp yarn is enough to cut every end to the printed length.
 - The weft picks are those of every piece, hem and sample together, and the weft yarn takes each
@@ -144,9 +148,8 @@ These hold for every cloth, in both units. The last two sections say what they l
   options get no report.
 
 ## Where the proofs stop
-- They count the waste as one total. With `--fringe-in-waste`, they don't show that the front and the
-  back each have room for their fringe, and if one hasn't, your cloth can come out short. Add what it
-  lacks to `--waste`: for a fringe of 6.53 in and only 4 in of waste at the front, add 2.53.
+- With `--fringe-in-waste`, they can't know that your loom's front and back each have room for their
+  fringe. That's for you to check, as "Fringes from the loom waste" describes.
 - They take the weaving to be as NOTES.md describes, with no yarn for selvedges.
 - They leave out running out of memory, or of stack on very long numbers. A script tries the longest
   numbers that a command line can hold.

@@ -17,6 +17,8 @@ import ./report { Unit, report }
 // If any other option is given twice, the last one counts.
 // A scarf of 70, whose fringes of 6 are the warp that's tied on and left over, is
 // --length 70 --fringe 6 --fringe-in-waste. That shortens each end, by no more than the waste.
+// If the waste at the front or the back is shorter than the printed fringe that comes out of it,
+// add what it lacks to --waste.
 // The report ends with what to weave, as it's measured on the loom.
 data Options {
   width: Positive,       // the width wanted after washing

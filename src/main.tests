@@ -552,7 +552,7 @@ test "fringes that are longer than the waste keep their full length" with scenar
   with_tool(() => {
     printed = run_scarf("{fringed} --fringe-in-waste {changes}").stdout
     expect printed.contains("Length of an end  {end_length} in\n")
-    expect printed.contains("last from the waste)\n")
+    expect printed.contains("last from the waste; assumes that much at ")
   })
 }
 

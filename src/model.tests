@@ -192,8 +192,18 @@ pub fn Request.report(self) -> Text {
     washed_hundredth = Exact { top: 1, bottom: 100 }.times(@warp_shrinkage.left())
     length = Exact { top: steps_to_reach(wanted.value(), washed_hundredth), bottom: 100 }
     at_each_end.push(Part { length, picks: 0 })
-    which = if @sample is none { "first and last" } else { "last" }
-    source = if @fringe_in_waste { " ({which} from the waste)" } else { "" }
+    (which, sides) = if @sample is none {
+      ("first and last", "front and back")
+    } else {
+      ("last", "the back")
+    }
+
+    source = if @fringe_in_waste {
+      " ({which} from the waste; assumes that much at {sides})"
+    } else {
+      ""
+    }
+
     loom_rows += row("Each fringe", "{figure(length)} {unit}{source}")
   }
 

@@ -194,6 +194,11 @@ pub proof fn row_says_what_each_side_needs(cloth: Cloth, unit: Unit, front: Frac
       or end_length.is_at_least(warp_needed(figures, exact(front), back)))
 
   every_part_fits(cloth, unit)
+  report_has_the_plan(cloth, unit)
+  if length_in(beside(printed, 6, "Length of an end"), unit) is some(end_length) {
+    remark_names_the_sides(fringes_from_waste(cloth))
+    sides_will_do(cloth, figures_of(plan_for(cloth).layout), exact(front), end_length)
+  }
 }
 
 // The loom can't weave the waste on either side, so only a fringe that's next to it can lie there.

@@ -130,13 +130,19 @@ pub spec fn woven_in(cell: [u8], unit: Unit) -> Span? {
   Span { ..try unwoven_in(try length.strip_suffix(" "), unit), picks: try count_in(try remark) }
 }
 
-// The length of "6.53 in (last from the waste)", and the hundredths that it says are from the
+// The length of "6.53 in (last from the waste; …)", and the hundredths that it says are from the
 // waste.
 pub spec fn fringe_in(cell: [u8], unit: Unit) -> (Span, Int)? {
-  (length, some(remark)) = cell.cut('(') else return (try unwoven_in(cell, unit), 0)
-  span = try unwoven_in(try length.strip_suffix(" "), unit)
-  if remark == "last from the waste)" { return (span, span.hundredths) }
-  if remark == "first and last from the waste)" { (span, 2 * span.hundredths) } else { none }
+  remark = remark_in(cell)
+  span = try unwoven_in(try cell.strip_suffix(remark), unit)
+  (span, (try fringes_named(remark)) * span.hundredths)
+}
+
+// How many fringes a remark says are from the waste.
+pub spec fn fringes_named(remark: [u8]) -> Int? {
+  if remark.is_empty() { return 0 }
+  if remark == waste_remark(1) { return 1 }
+  if remark == waste_remark(2) { 2 } else { none }
 }
 
 // The length of "2.18 in", which has to be in whole hundredths.
@@ -158,7 +164,7 @@ pub spec fn loom_remark_in(rows: [List<Text>]) -> [u8] {
 
 // The end of a cell, from the space before its first bracket.
 pub spec fn remark_in(cell: [u8]) -> [u8] {
-  if cell.cut('(').1 is some(rest) { " (".bytes + rest } else { [] }
+  if cell.find('(') is some(at) and at > 0 { cell[at - 1..] } else { [] }
 }
 
 // Whether a remark says that the waste on that side has to be as long as a fringe.
@@ -173,8 +179,8 @@ pub spec fn assumes_back(remark: [u8]) -> Bool {
 // What the fringe's row says if this many fringes come out of the waste.
 pub spec fn waste_remark(fringes: Int) -> [u8] {
   match fringes {
-    1 => " (last from the waste)"
-    2 => " (first and last from the waste)"
+    1 => " (last from the waste; assumes that much at the back)"
+    2 => " (first and last from the waste; assumes that much at front and back)"
     else => ""
   }
 }

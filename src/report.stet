@@ -9,9 +9,10 @@ import ./pieces { PieceCount }
 import ./plan { Cloth, FromWaste, Layout, Plan, Stretch, with_option }
 import ./ratio { Ratio, exact }
 import ./reading {
-  only_fringe_gains, same_but_for_the_warp, waste_remark, batches_in, figures_in, fringe_in,
-  loom_figures_in, pieces_named, unwoven_in, woven_in, beside, count_in, density_in, is_rounded_up,
-  length_in, says_balanced, without_balanced_remark, yard_or_meter, yarn_in,
+  fringes_named, fringe_remark_in, loom_remark_in, remark_in, only_fringe_gains,
+  same_but_for_the_warp, waste_remark, batches_in, figures_in, fringe_in, loom_figures_in,
+  pieces_named, unwoven_in, woven_in, beside, count_in, density_in, is_rounded_up, length_in,
+  says_balanced, without_balanced_remark, yard_or_meter, yarn_in,
 }
 
 part proofs/report
@@ -61,6 +62,9 @@ pub fn rows(cloth: Cloth, plan: Plan, unit: Unit) -> List<List<Text>> {
     figures_in(result, unit) == figures_of(plan.layout)
   }
 
+  // A fringe's row has the remark for the fringes that are from the waste.
+  claim fringe_remark_in(result) == remark_for(plan.layout)
+
   // This lets a proof compare two reports row by row.
   claim summary_rows(cloth, plan, unit) returns _ and unit.loom_rows(plan.layout) returns _
   claim result == summary_rows(cloth, plan, unit) + unit.loom_rows(plan.layout)
@@ -90,6 +94,7 @@ fn summary_rows(cloth: Cloth, plan: Plan, unit: Unit) -> List<List<Text>> {
 // Says what to weave.
 fn Unit.loom_rows(self, layout: Layout) -> List<List<Text>> {
   claim if layout.fringe.picks.is_zero() { loom_figures_in(result, self) == figures_of(layout) }
+  claim loom_remark_in(result) == remark_for(layout)
   claim @extra_rows(layout) returns _ and @piece_rows(layout) returns _
   claim result == @extra_rows(layout) + @piece_rows(layout)
 
@@ -160,13 +165,21 @@ fn Unit.fringe(self, stretch: Stretch, from_waste: FromWaste) -> Text {
     and shown.picks == 0
     and shown.hundredths == stretch.hundredths.value()
     and in_waste == fringes_in(from_waste) * shown.hundredths
+  claim remark_in(result) == waste_remark(fringes_in(from_waste))
   claim result.bytes == @unwoven(stretch).bytes + waste_remark(fringes_in(from_waste))
 
-  length = @unwoven(stretch)
+  "{@unwoven(stretch)}{fringe_remark(from_waste)}"
+}
+
+fn fringe_remark(from_waste: FromWaste) -> Str {
+  claim result.bytes == waste_remark(fringes_in(from_waste))
+  claim fringes_named(result) == fringes_in(from_waste)
+  claim result.is_empty() or result.size >= 2 and result[0] == ' ' and result[1] == '('
+
   match from_waste {
-    :neither => length
-    :last => "{length} (last from the waste)"
-    :first_and_last => "{length} (first and last from the waste)"
+    :neither => ""
+    :last => " (last from the waste; assumes that much at the back)"
+    :first_and_last => " (first and last from the waste; assumes that much at front and back)"
   }
 }
 
@@ -175,6 +188,10 @@ fn Unit.unwoven(self, stretch: Stretch) -> Text {
   claim not result.has('(')
 
   @length(stretch.length())
+}
+
+pub spec fn remark_for(layout: Layout) -> [u8] {
+  if layout.fringe.is_empty() { [] } else { waste_remark(fringes_in(layout.from_waste)) }
 }
 
 spec fn shows_length(cell: [u8], length: Fraction, unit: Unit) -> Bool {

@@ -181,6 +181,82 @@ proof fn end_will_do(cloth: Cloth, figures: Figures, per_unit: Ratio, end: Ratio
   order_carries(cut, measured.plus(waste), counted.plus(waste))
 }
 
+proof fn remark_names_the_sides(fringes: Int) {
+  claim if fringes == 2 { assumes_front(waste_remark(fringes)) }
+  claim if fringes == 1 or fringes == 2 { assumes_back(waste_remark(fringes)) }
+}
+
+proof fn sides_will_do(cloth: Cloth, figures: Figures, front: Ratio, end: Ratio) {
+  spec waste = exact(cloth.waste)
+  spec back = waste.minus(front)
+  spec fringe = figures.fringe.length()
+  spec at_front = Ratio {
+    top: if fringes_from_waste(cloth) == 2 { fringe.top } else { 0 },
+    bottom: 100,
+  }
+
+  spec at_back = Ratio {
+    top: if fringes_from_waste(cloth) > 0 { fringe.top } else { 0 },
+    bottom: 100,
+  }
+
+  require figures.are_for(cloth), end.is_at_least(figures.length_beside_waste().plus(waste))
+
+  claim if front.is_at_least(at_front) and back.is_at_least(at_back) {
+    end.is_at_least(warp_needed(figures, front, back))
+  }
+
+  if front.is_at_least(at_front) and back.is_at_least(at_back) {
+    first_bare = if figures.sample.picks > 0 { whole(0) } else { fringe }
+    prove first_bare.is_at_least(at_front)
+    excess_is_within(front, first_bare, at_front)
+    excess_is_within(back, fringe, at_back)
+    sides_add_up(
+      figures.hundredths(),
+      waste,
+      front,
+      at_front.top,
+      at_back.top,
+      excess(front, first_bare),
+      excess(back, fringe),
+    )
+    order_carries(end, figures.length_beside_waste().plus(waste), warp_needed(figures, front, back))
+  }
+}
+
+proof fn excess_is_within(waste: Ratio, bare: Ratio, shared: Ratio) {
+  require waste.is_at_least(shared), bare.is_at_least(shared)
+  claim waste.minus(shared).is_at_least(excess(waste, bare))
+}
+
+// The Ints are hundredths: of all of the parts, and of the fringe that lies in each side's waste.
+proof fn sides_add_up(
+  parts: Int,
+  waste: Ratio,
+  front: Ratio,
+  at_front: Int,
+  at_back: Int,
+  over_front: Ratio,
+  over_back: Ratio,
+) {
+  spec length = Ratio { top: parts, bottom: 100 }
+  spec left_front = front.minus(Ratio { top: at_front, bottom: 100 })
+  spec left_back = waste.minus(front).minus(Ratio { top: at_back, bottom: 100 })
+  spec total = Ratio { top: parts - at_front - at_back, bottom: 100 }.plus(waste)
+
+  require left_front.is_at_least(over_front), left_back.is_at_least(over_back)
+
+  claim total.is_at_least(length.plus(over_front).plus(over_back))
+
+  plus_keeps_order(length, length, left_front, over_front)
+  plus_keeps_order(length.plus(left_front), length.plus(over_front), left_back, over_back)
+  order_carries(
+    total,
+    length.plus(left_front).plus(left_back),
+    length.plus(over_front).plus(over_back),
+  )
+}
+
 proof fn same_stretch(a: Stretch, b: Stretch) {
   require span_of(a) == span_of(b)
   claim a == b
