@@ -536,23 +536,83 @@ test "nor does it with a fringe of 0" with scenarios {
   with_tool(() => { expect run_scarf(options) == CommandResult { stdout } })
 }
 
-test "fringes that are longer than the waste keep their full length" with scenarios {
+test "fringes that use up the waste keep their full length, and the row says so" with scenarios {
   // The piece is 84.58 and a fringe is 6.53, so 97.64 holds them with nothing over.
-  (changes, end_length) = each(
-    ("--waste 0", "97.64"),
-    ("--waste 10", "97.64"),
-    ("--waste 13.059", "97.64"),
-    ("--waste 13.06", "97.64"),
-    ("--waste 13.061", "97.65"),
-    ("--sample 1 --waste 6", "98.64"),
-    ("--sample 1 --waste 6.53", "98.64"),
-    ("--sample 1 --waste 6.54", "98.65"),
-    ("--fringe 92", "284.58"),
+  both_use_it_up = "first and last from the waste; leaves nothing for tying on"
+  last_uses_it_up = "last from the waste; leaves nothing for tying on"
+  (changes, end_length, remark) = each(
+    ("--waste 0", "97.64", both_use_it_up),
+    ("--waste 10", "97.64", both_use_it_up),
+    ("--waste 13.059", "97.64", both_use_it_up),
+    ("--waste 13.06", "97.64", both_use_it_up),
+    (
+      "--waste 13.061",
+      "97.65",
+      "first and last from the waste; assumes that much at front and back",
+    ),
+    ("--sample 1 --waste 6", "98.64", last_uses_it_up),
+    ("--sample 1 --waste 6.53", "98.64", last_uses_it_up),
+    ("--sample 1 --waste 6.54", "98.65", "last from the waste; assumes that much at the back"),
+    ("--fringe 92", "284.58", both_use_it_up),
   )
   with_tool(() => {
     printed = run_scarf("{fringed} --fringe-in-waste {changes}").stdout
     expect printed.contains("Length of an end  {end_length} in\n")
-    expect printed.contains("last from the waste; assumes that much at ")
+    expect printed.contains(" in ({remark})\n")
+  })
+}
+
+test "the whole report, for fringes that use up the waste or only just don't" with scenarios {
+  (changes, yarn, end_length, fringe, warning) = each(
+    ("--fringe 12", "565.7", "110.68", "13.05", "leaves nothing for tying on"),
+    ("--waste 13.06", "499.05", "97.64", "6.53", "leaves nothing for tying on"),
+    ("--waste 13.061", "499.1", "97.65", "6.53", "assumes that much at front and back"),
+  )
+  stdout = """
+    Warp ends         184 (23 repeats of 8)
+    Warp yarn         {yarn} yd
+    Weft yarn         403.44 yd
+    Finished width    10.26 in
+
+    Width on loom     12.27 in
+    Length of an end  {end_length} in
+    Weft picks        1184 (14 per in)
+
+    Each fringe       {fringe} in (first and last from the waste; {warning})
+    Piece 1           84.58 in (1184 picks)
+
+    """
+  with_tool(() => {
+    expect run_scarf("{fringed} --fringe-in-waste {changes}") == CommandResult { stdout }
+  })
+}
+
+test "with a sample and no waste, the last fringe leaves nothing for tying on" with scenarios {
+  options = "--unit cm --width 30 --length 2x180 --sett 6 --repeat 4 --waste 0 --fringe 12.5 "
+    + "--sample 10 --fringe-in-waste"
+  stdout = """
+    Warp ends         216 (54 repeats of 4)
+    Warp yarn         1078.62 m
+    Weft yarn         961.2 m (assumes a balanced weave; see --picks)
+    Finished width    30.1 cm
+
+    Width on loom     36 cm
+    Length of an end  499.36 cm
+    Weft picks        2670 (6 per cm)
+
+    Sample            10 cm (60 picks)
+    Each fringe       13.59 cm (last from the waste; leaves nothing for tying on)
+    Pieces 1-2        217.5 cm (1305 picks) each
+
+    """
+  with_tool(() => { expect run_scarf(options) == CommandResult { stdout } })
+}
+
+test "a waste of 0 gets no remark if no fringe comes from it" with scenarios {
+  options = each("--fringe 6", "--fringe-in-waste", "--fringe 0 --fringe-in-waste")
+  with_tool(() => {
+    printed = run_scarf("--waste 0 {options}").stdout
+    expect printed.contains("Piece 1") and not printed.contains("waste")
   })
 }
 
