@@ -17,8 +17,8 @@ import ./ratio {
 }
 import ./reading {
   assumes_back, assumes_front, fringe_remark_in, beat_in, beside, count_in, density_in, figures_in,
-  length_in, only_fringe_gains, same_but_for_the_warp, says_balanced, waste_remark,
-  without_balanced_remark, yard_or_meter, yarn_in,
+  length_in, only_fringe_gains, same_but_for_the_warp, says_balanced, says_nothing_is_left,
+  waste_remark, without_balanced_remark, yard_or_meter, yarn_in,
 }
 import ./report { Unit, rows, rows_gain_remark }
 
@@ -176,6 +176,19 @@ pub proof fn every_part_fits(cloth: Cloth, unit: Unit) {
     plan = plan_for(cloth)
     end_will_do(cloth, figures_of(plan.layout), per_unit, exact(plan.warp.end_length), end_length)
   }
+}
+
+// The fringe's row says that it leaves nothing for tying on when, and only when, a fringe comes
+// from the waste and the printed end is just the printed pieces, hems, fringes and sample.
+pub proof fn bare_end_says_so(cloth: Cloth, unit: Unit) {
+  spec printed = rows(cloth, plan_for(cloth), unit)
+  spec takes_a_fringe = cloth.fringe_in_waste and exact(cloth.fringe).top > 0
+  claim figures_in(printed, unit) is some(figures)
+    and length_in(beside(printed, 6, "Length of an end"), unit) is some(end_length)
+    and says_nothing_is_left(fringe_remark_in(printed))
+      == (takes_a_fringe and end_length.equals(figures.length()))
+
+  report_has_the_plan(cloth, unit)
 }
 
 // However the waste is split between the front and the back, every part fits on the printed end, so

@@ -176,6 +176,10 @@ pub spec fn assumes_back(remark: [u8]) -> Bool {
   assumes_front(remark) or remark.ends_with("; assumes that much at the back)")
 }
 
+pub spec fn says_nothing_is_left(remark: [u8]) -> Bool {
+  remark.ends_with("; leaves nothing for tying on)")
+}
+
 // What the fringe's row says if this many fringes come out of the waste.
 pub spec fn waste_remark(fringes: Int) -> [u8] {
   match fringes {
