@@ -1,10 +1,7 @@
 # Notes
 
 ## Open questions about the spec
-- What should `--fringe-in-waste` do when the fringes that it takes are longer than the whole waste?
-  Taking them off in full would leave an end too short for its own pieces and fringes, against rules
-  9 and 10. So it takes off only as much as the waste, and the fringe's row keeps its remark. With
-  `--waste 10` and two fringes of 6.53, an end is 10 shorter, and not 13.06.
+None.
 
 ## Rules that must always hold
 1. My cloth never comes out narrower than I asked for.
@@ -28,7 +25,9 @@
 13. `--fringe-in-waste` never makes an end longer.
 14. No piece that I put on the command line is left out of a report.
 15. However my waste is split between the front and the back, everything fits on an end, so long as
-    each side has what the fringe's row says that it assumes.
+    each side has what the fringe's row says that it assumes, unless the row gives the next warning.
+16. The fringe's row says that it leaves nothing for tying on when, and only when, a fringe comes from
+    the waste and the end is just its pieces, hems, fringes and sample.
 
 ## Other rules
 - Shrinkage is a share of what's left after take-up, so two losses of 10% leave 81%.

@@ -92,12 +92,13 @@ last piece come out of the waste. Each end of this scarf would be 121.64 in with
 - A sample lies between the front waste and the first piece, so then only the last fringe comes out
   of the waste, and the row says `(last from the waste; assumes that much at the back)`.
 - The fringes between pieces are still counted. With no fringe, the option changes nothing.
-- If the fringes that it takes are longer than the waste, they use all of it, and the end is long
-  enough for the rest of them.
 - The waste is one number, so the program assumes that each side's waste holds the fringe there, and
   the row says so. If a side's waste is shorter than the printed fringe that comes out of it, add
   what it lacks to `--waste`, or your cloth can come out short. For a fringe of 6.53 in and only 4 in
   of waste at the front, add 2.53.
+- If the waste is no more than the fringes that come out of it, at their printed length, they use all
+  of it, and the end is long enough for the rest of them. The row then says `leaves nothing for tying
+  on`, in place of what it assumes. The scarf gets that with `--fringe 12`, or with `--waste 13.06`.
 
 ## What's proved
 These hold for every cloth, in both units. The last two sections say what they leave out.
@@ -112,7 +113,10 @@ These hold for every cloth, in both units. The last two sections say what they l
   of an end. A fringe that the report says is from the waste may overlap the waste, and nothing else
   may. Without `--fringe-in-waste`, no fringe does.
 - However your waste is split between the front and the back, the printed lengths fit on the end, so
-  long as each side has what the fringe's row says that it assumes.
+  long as each side has what the fringe's row says that it assumes. That leaves out a row that says
+  it leaves nothing for tying on.
+- The fringe's row says that when, and only when, a fringe comes from the waste and the end is just
+  its pieces, hems, fringes and sample.
 - An end is never less than the finished pieces, their hems and the waste together.
 - The warp yarn is enough to cut every end to the printed length.
 - The weft picks are those of every piece, hem and sample together, and the weft yarn takes each

@@ -166,6 +166,20 @@ fn Part.shown(self, unit: Str) -> Text {
 
 fn row(label: Str, cell: Str) -> Text { "{label.pad_end(18)}{cell}\n" }
 
+// `fringe` is a fringe's printed length.
+fn Request.fringe_remark(self, fringe: Exact) -> Text {
+  if not @fringe_in_waste { return "" }
+  (which, count, sides) = if @sample is none {
+    ("first and last", 2, "front and back")
+  } else {
+    ("last", 1, "the back")
+  }
+
+  is_used_up = fringe.times(Exact { top: count }).reaches(@waste?.value() else Exact { top: 0 })
+  warning = if is_used_up { "leaves nothing for tying on" } else { "assumes that much at {sides}" }
+  " ({which} from the waste; {warning})"
+}
+
 pub fn Request.report(self) -> Text {
   (unit, yarn_unit, units_in_it) = if @system is :cm { ("cm", "m", 100) } else { ("in", "yd", 36) }
   to_yarn_unit = Exact { top: 1, bottom: units_in_it }
@@ -192,19 +206,7 @@ pub fn Request.report(self) -> Text {
     washed_hundredth = Exact { top: 1, bottom: 100 }.times(@warp_shrinkage.left())
     length = Exact { top: steps_to_reach(wanted.value(), washed_hundredth), bottom: 100 }
     at_each_end.push(Part { length, picks: 0 })
-    (which, sides) = if @sample is none {
-      ("first and last", "front and back")
-    } else {
-      ("last", "the back")
-    }
-
-    source = if @fringe_in_waste {
-      " ({which} from the waste; assumes that much at {sides})"
-    } else {
-      ""
-    }
-
-    loom_rows += row("Each fringe", "{figure(length)} {unit}{source}")
+    loom_rows += row("Each fringe", "{figure(length)} {unit}{@fringe_remark(length)}")
   }
 
   if @hem is some(wanted) {

@@ -36,8 +36,10 @@ pub fn Cloth.picks_per_unit(self) -> Density { @given_picks else @sett }
 
 pub data Plan { threading: Threading, layout: Layout, warp: Warp, weft: Weft }
 pub data Threading { repeats: Nat, ends: Nat, loom_width: Fraction, finished_width: Fraction }
-pub data Warp { end_length: Fraction, total: Fraction }
 pub data Weft { picks: Nat, total: Fraction }
+
+// An end that has no waste left is just its pieces, hems, fringes and sample.
+pub data Warp { end_length: Fraction, total: Fraction, has_waste_left: Bool }
 
 // A stretch of the warp on the loom: the picks in it, and its length in hundredths. That's the
 // length that's printed, so the weaver can add these up and get the plan's own figures.
@@ -276,6 +278,7 @@ fn warp_for(cloth: Cloth, used: Stretch, from_waste: Nat, ends: Nat) -> Warp {
   claim end.is_at_least(parts) and end.is_at_least(with_waste)
   claim not (shorter.is_at_least(parts) and shorter.is_at_least(with_waste))
   claim exact(result.total).equals(end.times(whole(ends.value())))
+  claim result.has_waste_left == (end.top > parts.top)
 
   // The weaver cuts each end to the length that's printed, so round it before it's multiplied.
   waste = cloth.waste.hundredths()
@@ -283,7 +286,11 @@ fn warp_for(cloth: Cloth, used: Stretch, from_waste: Nat, ends: Nat) -> Warp {
   // Fringes that are longer than the waste use all of it, and still need their full length.
   waste_left = waste.checked_sub(from_waste) else Nat.zero()
   end_length = Fraction.of_hundredths(used.hundredths.add(waste_left))
-  Warp { end_length, total: end_length.times(Fraction.whole(ends)) }
+  Warp {
+    end_length,
+    total: end_length.times(Fraction.whole(ends)),
+    has_waste_left: not waste_left.is_zero(),
+  }
 }
 
 fn weft_for(used: Stretch, loom_width: Fraction) -> Weft {

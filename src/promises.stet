@@ -3,8 +3,8 @@
 // that of every piece and hem together.
 import ./density { Density }
 import ./figures {
-  Figures, Span, figures_of, fringes_from_waste, is_woven_for, parts_ignore_the_option, span_of,
-  picks_fit, picks_give_it_all, washed_fringe,
+  Figures, Span, figures_of, fringes_from_waste, is_fringe_for, is_woven_for,
+  parts_ignore_the_option, span_of, picks_fit, picks_give_it_all, washed_fringe,
 }
 import ./fraction { Fraction }
 import ./numerals { number_value }
@@ -188,11 +188,22 @@ pub proof fn bare_end_says_so(cloth: Cloth, unit: Unit) {
     and says_nothing_is_left(fringe_remark_in(printed))
       == (takes_a_fringe and end_length.equals(figures.length()))
 
+  plan = plan_for(cloth)
   report_has_the_plan(cloth, unit)
+  remarks_read_right(fringes_from_waste(cloth))
+  only_no_fringe_is_empty(cloth, span_of(plan.layout.fringe))
+  if length_in(beside(printed, 6, "Length of an end"), unit) is some(end_length) {
+    same_end_is_as_bare(
+      exact(plan.warp.end_length),
+      end_length,
+      figures_of(plan.layout).hundredths(),
+    )
+  }
 }
 
 // However the waste is split between the front and the back, every part fits on the printed end, so
-// long as each side has what the fringe's row says that it assumes.
+// long as each side has what the fringe's row says that it assumes. A row that leaves nothing for
+// tying on gives that warning instead.
 pub proof fn row_says_what_each_side_needs(cloth: Cloth, unit: Unit, front: Fraction) {
   spec printed = rows(cloth, plan_for(cloth), unit)
   spec remark = fringe_remark_in(printed)
@@ -202,14 +213,15 @@ pub proof fn row_says_what_each_side_needs(cloth: Cloth, unit: Unit, front: Frac
 
   claim figures_in(printed, unit) is some(figures)
     and length_in(beside(printed, 6, "Length of an end"), unit) is some(end_length)
-    and (assumes_front(remark) and not exact(front).is_at_least(figures.fringe.length())
+    and (says_nothing_is_left(remark)
+      or assumes_front(remark) and not exact(front).is_at_least(figures.fringe.length())
       or assumes_back(remark) and not back.is_at_least(figures.fringe.length())
       or end_length.is_at_least(warp_needed(figures, exact(front), back)))
 
   every_part_fits(cloth, unit)
   report_has_the_plan(cloth, unit)
   if length_in(beside(printed, 6, "Length of an end"), unit) is some(end_length) {
-    remark_names_the_sides(fringes_from_waste(cloth))
+    remarks_read_right(fringes_from_waste(cloth))
     sides_will_do(cloth, figures_of(plan_for(cloth).layout), exact(front), end_length)
   }
 }
@@ -245,13 +257,15 @@ pub proof fn weft_takes_every_part(cloth: Cloth, unit: Unit) {
 // remark on the fringe's row, which says which fringes come out of the waste.
 pub proof fn option_changes_nothing_else(cloth: Cloth, unit: Unit) {
   spec changed = with_option(cloth)
-  spec remark = waste_remark(fringes_from_waste(changed))
+  spec fringes = fringes_from_waste(changed)
 
   require not cloth.fringe_in_waste
 
   claim if rows(cloth, plan_for(cloth), unit) returns before
       and rows(changed, plan_for(changed), unit) returns printed {
-    same_but_for_the_warp(before, printed) and only_fringe_gains(before[9..], printed[9..], remark)
+    same_but_for_the_warp(before, printed)
+      and (only_fringe_gains(before[9..], printed[9..], waste_remark(fringes, true))
+        or only_fringe_gains(before[9..], printed[9..], waste_remark(fringes, false)))
   }
 
   plan_ignores_the_option(cloth)

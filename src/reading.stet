@@ -141,8 +141,8 @@ pub spec fn fringe_in(cell: [u8], unit: Unit) -> (Span, Int)? {
 // How many fringes a remark says are from the waste.
 pub spec fn fringes_named(remark: [u8]) -> Int? {
   if remark.is_empty() { return 0 }
-  if remark == waste_remark(1) { return 1 }
-  if remark == waste_remark(2) { 2 } else { none }
+  if remark == waste_remark(1, true) or remark == waste_remark(1, false) { return 1 }
+  if remark == waste_remark(2, true) or remark == waste_remark(2, false) { 2 } else { none }
 }
 
 // The length of "2.18 in", which has to be in whole hundredths.
@@ -177,14 +177,17 @@ pub spec fn assumes_back(remark: [u8]) -> Bool {
 }
 
 pub spec fn says_nothing_is_left(remark: [u8]) -> Bool {
-  remark.ends_with("; leaves nothing for tying on)")
+  remark == " (last from the waste; leaves nothing for tying on)"
+    or remark == " (first and last from the waste; leaves nothing for tying on)"
 }
 
 // What the fringe's row says if this many fringes come out of the waste.
-pub spec fn waste_remark(fringes: Int) -> [u8] {
+pub spec fn waste_remark(fringes: Int, has_waste_left: Bool) -> [u8] {
   match fringes {
-    1 => " (last from the waste; assumes that much at the back)"
-    2 => " (first and last from the waste; assumes that much at front and back)"
+    1 if has_waste_left => " (last from the waste; assumes that much at the back)"
+    1 => " (last from the waste; leaves nothing for tying on)"
+    2 if has_waste_left => " (first and last from the waste; assumes that much at front and back)"
+    2 => " (first and last from the waste; leaves nothing for tying on)"
     else => ""
   }
 }

@@ -62,14 +62,16 @@ pub fn rows(cloth: Cloth, plan: Plan, unit: Unit) -> List<List<Text>> {
     figures_in(result, unit) == figures_of(plan.layout)
   }
 
-  // A fringe's row has the remark for the fringes that are from the waste.
-  claim fringe_remark_in(result) == remark_for(plan.layout)
+  // A fringe's row has the remark for the fringes that are from the waste, and for what they leave.
+  claim fringe_remark_in(result) == remark_for(plan.layout, plan.warp.has_waste_left)
 
   // This lets a proof compare two reports row by row.
-  claim summary_rows(cloth, plan, unit) returns _ and unit.loom_rows(plan.layout) returns _
-  claim result == summary_rows(cloth, plan, unit) + unit.loom_rows(plan.layout)
+  claim summary_rows(cloth, plan, unit) returns _
+    and unit.loom_rows(plan.layout, plan.warp.has_waste_left) returns _
+  claim result
+    == summary_rows(cloth, plan, unit) + unit.loom_rows(plan.layout, plan.warp.has_waste_left)
 
-  summary_rows(cloth, plan, unit) + unit.loom_rows(plan.layout)
+  summary_rows(cloth, plan, unit) + unit.loom_rows(plan.layout, plan.warp.has_waste_left)
 }
 
 fn summary_rows(cloth: Cloth, plan: Plan, unit: Unit) -> List<List<Text>> {
@@ -92,21 +94,21 @@ fn summary_rows(cloth: Cloth, plan: Plan, unit: Unit) -> List<List<Text>> {
 }
 
 // Says what to weave.
-fn Unit.loom_rows(self, layout: Layout) -> List<List<Text>> {
+fn Unit.loom_rows(self, layout: Layout, has_waste_left: Bool) -> List<List<Text>> {
   claim if layout.fringe.picks.is_zero() { loom_figures_in(result, self) == figures_of(layout) }
-  claim loom_remark_in(result) == remark_for(layout)
-  claim @extra_rows(layout) returns _ and @piece_rows(layout) returns _
-  claim result == @extra_rows(layout) + @piece_rows(layout)
+  claim loom_remark_in(result) == remark_for(layout, has_waste_left)
+  claim @extra_rows(layout, has_waste_left) returns _ and @piece_rows(layout) returns _
+  claim result == @extra_rows(layout, has_waste_left) + @piece_rows(layout)
 
-  @extra_rows(layout) + @piece_rows(layout)
+  @extra_rows(layout, has_waste_left) + @piece_rows(layout)
 }
 
 // A sample, a fringe or a hem that's 0 is left out.
-fn Unit.extra_rows(self, layout: Layout) -> List<List<Text>> {
+fn Unit.extra_rows(self, layout: Layout, has_waste_left: Bool) -> List<List<Text>> {
   var found = List<List<Text>>()
   if not layout.sample.is_empty() { found.push(["Sample", @woven(layout.sample)]) }
   if not layout.fringe.is_empty() {
-    found.push(["Each fringe", @fringe(layout.fringe, layout.from_waste)])
+    found.push(["Each fringe", @fringe(layout.fringe, layout.from_waste, has_waste_left)])
   }
 
   if not layout.hem.is_empty() { found.push(["Each hem", @woven(layout.hem)]) }
@@ -160,26 +162,30 @@ fn Unit.woven(self, stretch: Stretch, remark: Str = "") -> Text {
   "{@unwoven(stretch)} ({stretch.picks.decimal()} {noun}){remark}"
 }
 
-fn Unit.fringe(self, stretch: Stretch, from_waste: FromWaste) -> Text {
+fn Unit.fringe(self, stretch: Stretch, from_waste: FromWaste, has_waste_left: Bool) -> Text {
   claim fringe_in(result, self) is some((shown, in_waste))
     and shown.picks == 0
     and shown.hundredths == stretch.hundredths.value()
     and in_waste == fringes_in(from_waste) * shown.hundredths
-  claim remark_in(result) == waste_remark(fringes_in(from_waste))
-  claim result.bytes == @unwoven(stretch).bytes + waste_remark(fringes_in(from_waste))
+  claim remark_in(result) == waste_remark(fringes_in(from_waste), has_waste_left)
+  claim result.bytes
+    == @unwoven(stretch).bytes + waste_remark(fringes_in(from_waste), has_waste_left)
 
-  "{@unwoven(stretch)}{fringe_remark(from_waste)}"
+  "{@unwoven(stretch)}{fringe_remark(from_waste, has_waste_left)}"
 }
 
-fn fringe_remark(from_waste: FromWaste) -> Str {
-  claim result.bytes == waste_remark(fringes_in(from_waste))
+fn fringe_remark(from_waste: FromWaste, has_waste_left: Bool) -> Str {
+  claim result.bytes == waste_remark(fringes_in(from_waste), has_waste_left)
   claim fringes_named(result) == fringes_in(from_waste)
   claim result.is_empty() or result.size >= 2 and result[0] == ' ' and result[1] == '('
 
   match from_waste {
     :neither => ""
-    :last => " (last from the waste; assumes that much at the back)"
-    :first_and_last => " (first and last from the waste; assumes that much at front and back)"
+    :last if has_waste_left => " (last from the waste; assumes that much at the back)"
+    :last => " (last from the waste; leaves nothing for tying on)"
+    :first_and_last if has_waste_left =>
+      " (first and last from the waste; assumes that much at front and back)"
+    :first_and_last => " (first and last from the waste; leaves nothing for tying on)"
   }
 }
 
@@ -190,8 +196,12 @@ fn Unit.unwoven(self, stretch: Stretch) -> Text {
   @length(stretch.length())
 }
 
-pub spec fn remark_for(layout: Layout) -> [u8] {
-  if layout.fringe.is_empty() { [] } else { waste_remark(fringes_in(layout.from_waste)) }
+pub spec fn remark_for(layout: Layout, has_waste_left: Bool) -> [u8] {
+  if layout.fringe.is_empty() {
+    []
+  } else {
+    waste_remark(fringes_in(layout.from_waste), has_waste_left)
+  }
 }
 
 spec fn shows_length(cell: [u8], length: Fraction, unit: Unit) -> Bool {

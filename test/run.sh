@@ -82,7 +82,7 @@ expect_text out 'Weft picks        20008 (3.99'
 expect_text out 'Piece 1000        3.01 in (12 picks), plus hems'
 expect_exit 0 largest --fringe-in-waste
 expect_text out 'Length of an end  7032.01 in'
-expect_text out 'Each fringe       1 in (last from the waste; assumes that much at the back)'
+expect_text out 'Each fringe       1 in (last from the waste; leaves nothing for tying on)'
 
 expect_exit 2 cloth --length "1${zeros}x28"
 expect_text err '--length'

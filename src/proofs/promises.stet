@@ -181,9 +181,21 @@ proof fn end_will_do(cloth: Cloth, figures: Figures, per_unit: Ratio, end: Ratio
   order_carries(cut, measured.plus(waste), counted.plus(waste))
 }
 
-proof fn remark_names_the_sides(fringes: Int) {
-  claim if fringes == 2 { assumes_front(waste_remark(fringes)) }
-  claim if fringes == 1 or fringes == 2 { assumes_back(waste_remark(fringes)) }
+proof fn remarks_read_right(fringes: Int) {
+  claim if fringes == 2 { assumes_front(waste_remark(fringes, true)) }
+  claim if fringes == 1 or fringes == 2 { assumes_back(waste_remark(fringes, true)) }
+  claim if fringes == 1 or fringes == 2 { says_nothing_is_left(waste_remark(fringes, false)) }
+  claim not says_nothing_is_left(waste_remark(fringes, true))
+}
+
+proof fn only_no_fringe_is_empty(cloth: Cloth, fringe: Span) {
+  require is_fringe_for(cloth, fringe)
+  claim (fringe.hundredths > 0) == (exact(cloth.fringe).top > 0)
+}
+
+proof fn same_end_is_as_bare(end: Ratio, cut: Ratio, parts: Int) {
+  require end.bottom == 100, cut.equals(end)
+  claim cut.equals(Ratio { top: parts, bottom: 100 }) == (end.top == parts)
 }
 
 proof fn sides_will_do(cloth: Cloth, figures: Figures, front: Ratio, end: Ratio) {
