@@ -683,6 +683,14 @@ test "the help says what happens to an option that's given twice" with scenarios
   })
 }
 
+test "the help says how to measure the lengths to weave" with scenarios {
+  with_tool(() => {
+    expect help().contains("lengths of warp before take-up, so measure them under full tension.")
+    expect help().contains("Weaving slack cloth to them runs out of warp.")
+    expect not help().contains("measured on the loom")
+  })
+}
+
 test "one pick isn't called picks" with scenarios {
   with_tool(() => {
     expect run_scarf("--length 1/20").stdout.ends_with("\nPiece 1           0.09 in (1 pick)\n")
