@@ -15,8 +15,8 @@ None.
 7. If I weave the printed number of picks at the printed picks per unit, my cloth is never shorter
    than I asked for.
 8. The weft total says that it assumes a balanced weave when, and only when, I didn't give the picks.
-9. Whether I go by the printed lengths or the printed picks, no piece, hem or fringe washes shorter
-   than I asked for.
+9. Whether I go by the printed lengths, under full tension, or the printed picks, no piece, hem or
+   fringe washes shorter than I asked for.
 10. Either way, all of them, the sample and the waste fit on an end of the printed length. Only the
     fringes that the report says are from the waste may share their warp with it.
 11. The printed weft yarn takes every pick of every piece, hem and sample across all of the ends.

@@ -43,7 +43,7 @@ can be 1000 pieces in all, and they share one waste. Each of these options is 0,
 - `--fringe` is unwoven warp at each end of every piece, outside any hem, measured after washing. It
   shrinks, but has no take-up and takes no weft. Neighbors don't share a fringe, and none comes out
   of the waste without `--fringe-in-waste`.
-- `--sample` is woven once, before the first piece, and measured on the loom. Neither loss applies.
+- `--sample` is woven once, before the first piece, and measured under tension. Neither loss applies.
 
 Here are four towels and a runner:
 
@@ -65,9 +65,13 @@ Here are four towels and a runner:
     Pieces 1-4        33.84 in (812 picks) each, plus hems
     Piece 5           72.5 in (1740 picks), plus hems
 
-The last rows say what to weave, as it's measured on the loom. The sample, each hem and each piece
-get the fewest whole picks that reach their length, and the length shown is the warp that those
-picks fill. An end is the waste and all of those lengths, each as often as it occurs.
+The last rows say what to weave. The sample, each hem and each piece get the fewest whole picks that
+reach their length, and the length shown is the warp that those picks fill. An end is the waste and
+all of those lengths, each as often as it occurs.
+
+**These are lengths of warp before take-up, so measure them under full tension.** Slack cloth has
+taken up already, and weaving it to these lengths runs out of warp. The program takes it that take-up
+shows only once the tension is off, so it doesn't allow for cloth that takes up while it's taut.
 
 ## Fringes from the loom waste
 The unwoven warp that's tied on at the front and left over at the back can be a scarf's fringe. With
@@ -107,8 +111,8 @@ These hold for every cloth, in both units. The last two sections say what they l
 - The ends make whole repeats, the cloth is at least as wide as you asked, and with one repeat less
   it wouldn't be.
 - Every piece that you asked for is listed, and numbered in weaving order.
-- No piece, hem or fringe washes shorter than you asked. You can measure the printed lengths, or
-  count the printed picks at the printed picks per inch or cm.
+- No piece, hem or fringe washes shorter than you asked. You can measure the printed lengths under
+  full tension, or count the printed picks at the printed picks per inch or cm.
 - Either way, the pieces, hems, fringes, sample and waste add up to no more than the printed length
   of an end. A fringe that the report says is from the waste may overlap the waste, and nothing else
   may. Without `--fringe-in-waste`, no fringe does.
@@ -154,7 +158,8 @@ These hold for every cloth, in both units. The last two sections say what they l
 ## Where the proofs stop
 - With `--fringe-in-waste`, they can't know that your loom's front and back each have room for their
   fringe. That's for you to check, as "Fringes from the loom waste" describes.
-- They take the weaving to be as NOTES.md describes, with no yarn for selvedges.
+- They take the weaving to be as NOTES.md describes, with no yarn for selvedges, and with no take-up
+  until the tension is off.
 - They leave out running out of memory, or of stack on very long numbers. A script tries the longest
   numbers that a command line can hold.
 - They rely on the claims of Stet's own libraries, such as `big`'s arithmetic.

@@ -19,7 +19,8 @@ import ./report { Unit, report }
 // --length 70 --fringe 6 --fringe-in-waste. That shortens each end, by no more than the waste.
 // If the waste at the front or the back is shorter than the printed fringe that comes out of it,
 // add what it lacks to --waste.
-// The report ends with what to weave, as it's measured on the loom.
+// The report ends with what to weave. Those are lengths of warp before take-up, so measure them
+// under full tension. Weaving slack cloth to them runs out of warp.
 data Options {
   width: Positive,       // the width wanted after washing
   length: Pieces,        // each piece's length after washing, as 60 or 4x28+60
@@ -35,7 +36,7 @@ data Options {
   fringe: Fraction?,     // unwoven warp at each end of every piece, after washing (default: 0)
   // take the first and last fringe from the waste (after a sample, the last)
   fringe_in_waste: Bool,
-  sample: Fraction?,         // woven once before the first piece, on the loom (default: 0)
+  sample: Fraction?,         // woven once before the first piece, under tension (default: 0)
   unit: UnitName = :inches,  // the unit of every length, and of the sett
 }
 
