@@ -691,6 +691,12 @@ test "the help says how to measure the lengths to weave" with scenarios {
   })
 }
 
+test "the help says that selvedge ends are extra" with scenarios {
+  advice = "Nothing is added for floating or doubled selvedge ends. Each takes one more length of "
+    + "an end."
+  with_tool(() => { expect help().contains(advice) })
+}
+
 test "one pick isn't called picks" with scenarios {
   with_tool(() => {
     expect run_scarf("--length 1/20").stdout.ends_with("\nPiece 1           0.09 in (1 pick)\n")
