@@ -46,7 +46,6 @@ None.
   hundredth. With no fringe, it changes nothing.
 - Every group of `--length` has its own row, even if two are alike. A sample, fringe or hem of 0 has
   no row.
-- Nothing is added for selvedges.
 - The weft total comes from the exact width on the loom, which is what a pick crosses. So it can be
   a little under the picks times the width that's printed, which is rounded up.
 - The finished width is printed rounded up, so it never looks narrower than was asked for. Asking

@@ -19,6 +19,9 @@ Build it with `stet build`, which writes tmp/main.
 
     Piece 1           72.5 in (870 picks)
 
+The yarn totals are for exactly the ends that are printed. Nothing is added for floating or doubled
+selvedge ends, and each takes one more length of an end.
+
 All of those options are required, and `--help` describes them. These are optional:
 - `--picks 16` sets the weft rows per inch or cm on the loom. Without it, they equal the sett,
   and the weft total says that it assumes a balanced weave. A weft-faced rug takes far more.

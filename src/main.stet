@@ -9,6 +9,7 @@ import ./plan { Cloth, plan_for }
 import ./report { Unit, report }
 
 // Works out the warp ends and the yarn for a cloth, from its size after washing.
+// Nothing is added for floating or doubled selvedge ends. Each takes one more length of an end.
 // Write a number as 12, 12.5, 25/2 or '12 1/2', and a loss as 10%, 0.1 or 1/10.
 // For several pieces on one warp, join groups with +, in weaving order, up to 1000 pieces in all.
 // Four towels of 28 and then a runner of 60, all hemmed, with a sample first, are
