@@ -221,8 +221,14 @@ proof fn sides_will_do(cloth: Cloth, figures: Figures, front: Ratio, end: Ratio)
   if front.is_at_least(at_front) and back.is_at_least(at_back) {
     first_bare = if figures.sample.picks > 0 { whole(0) } else { fringe }
     prove first_bare.is_at_least(at_front)
+
+    // The front adds no more than its waste, less the fringe that the plan takes from it.
     excess_is_within(front, first_bare, at_front)
+
+    // So does the back.
     excess_is_within(back, fringe, at_back)
+
+    // Together, that's no more than the plan leaves room for.
     sides_add_up(
       figures.hundredths(),
       waste,
@@ -260,7 +266,10 @@ proof fn sides_add_up(
 
   claim total.is_at_least(length.plus(over_front).plus(over_back))
 
+  // Add the front to the parts.
   plus_keeps_order(length, length, left_front, over_front)
+
+  // Then add the back.
   plus_keeps_order(length.plus(left_front), length.plus(over_front), left_back, over_back)
   order_carries(
     total,
