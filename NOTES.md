@@ -24,10 +24,10 @@ None.
     remark on the fringe's row.
 13. `--fringe-in-waste` never makes an end longer.
 14. No piece that I put on the command line is left out of a report.
-15. However my waste is split between the front and the back, everything fits on an end, so long as
-    each side has what the fringe's row says that it assumes, unless the row gives the next warning.
-16. The fringe's row says that it leaves nothing for tying on when, and only when, a fringe comes from
+15. The fringe's row says that it leaves nothing for tying on when, and only when, a fringe comes from
     the waste and the end is just its pieces, hems, fringes and sample.
+16. Without that warning, everything fits on an end however my waste is split between the front and
+    the back, so long as each side has what the fringe's row says that it assumes.
 
 ## Other rules
 - Shrinkage is a share of what's left after take-up, so two losses of 10% leave 81%.
@@ -51,5 +51,4 @@ None.
 - The finished width is printed rounded up, so it never looks narrower than was asked for. Asking
   for that printed width can take another repeat.
 - A loss with no % sign is a plain fraction: `0.5` is 50%, and `10` is refused.
-- If a second `--length` isn't the only mistake on a command line, it's the one that's reported.
-  `--help` still prints the help.
+- A second `--length` is reported ahead of any other mistake, but `--help` still prints the help.

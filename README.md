@@ -22,7 +22,7 @@ Build it with `stet build`, which writes tmp/main.
 The yarn totals are for exactly the ends that are printed. Nothing is added for floating or doubled
 selvedge ends, and each takes one more length of an end.
 
-All of those options are required, and `--help` describes them. These are optional:
+Every option in that example is required, and `--help` describes them. These are optional:
 - `--picks 16` sets the weft rows per inch or cm on the loom. Without it, they equal the sett,
   and the weft total says that it assumes a balanced weave. A weft-faced rug takes far more.
 - `--unit cm` takes centimeters, with the sett per cm, and gives yarn in meters. Without it, the
@@ -104,8 +104,8 @@ last piece come out of the waste. Each end of this scarf would be 121.64 in with
   what it lacks to `--waste`, or your cloth can come out short. For a fringe of 6.53 in and only 4 in
   of waste at the front, add 2.53.
 - If the waste is no more than the fringes that come out of it, at their printed length, they use all
-  of it, and the end is long enough for the rest of them. The row then says `leaves nothing for tying
-  on`, in place of what it assumes. The scarf gets that with `--fringe 12`, or with `--waste 13.06`.
+  of it, and the end is long enough for the rest of them. In place of what it assumes, the row then
+  says `leaves nothing for tying on`. The scarf gets that with `--fringe 12` or with `--waste 13.06`.
 
 ## What's proved
 These hold for every cloth, in both units. The last two sections say what they leave out.
@@ -113,17 +113,17 @@ These hold for every cloth, in both units. The last two sections say what they l
 **If you go by the report's figures** (src/promises.stet):
 - The ends make whole repeats, the cloth is at least as wide as you asked, and with one repeat less
   it wouldn't be.
-- Every piece that you asked for is listed, and numbered in weaving order.
+- Every piece of `--length` is listed, and numbered in weaving order. Noticing a second `--length`
+  is only tested.
 - No piece, hem or fringe washes shorter than you asked. You can measure the printed lengths under
   full tension, or count the printed picks at the printed picks per inch or cm.
 - Either way, the pieces, hems, fringes, sample and waste add up to no more than the printed length
   of an end. A fringe that the report says is from the waste may overlap the waste, and nothing else
   may. Without `--fringe-in-waste`, no fringe does.
-- However your waste is split between the front and the back, the printed lengths fit on the end, so
-  long as each side has what the fringe's row says that it assumes. That leaves out a row that says
-  it leaves nothing for tying on.
-- The fringe's row says that when, and only when, a fringe comes from the waste and the end is just
-  its pieces, hems, fringes and sample.
+- The fringe's row says that it leaves nothing for tying on when, and only when, a fringe comes from
+  the waste and the end is just its pieces, hems, fringes and sample.
+- Without that warning, the printed lengths fit on the end however your waste is split between the
+  front and the back, so long as each side has what the fringe's row says that it assumes.
 - An end is never less than the finished pieces, their hems and the waste together.
 - The warp yarn is enough to cut every end to the printed length.
 - The weft picks are those of every piece, hem and sample together, and the weft yarn takes each

@@ -1,5 +1,6 @@
-// A plain model of the whole command, written from SPEC.md and NOTES.md. It shares no code with the
-// program. It searches for the least count that will do, where the program divides and rounds.
+// A plain model of the whole command, written from SPEC.md, README.md and NOTES.md. It shares no
+// code with the program. It searches for the least count that will do, where the program divides
+// and rounds.
 
 type Units = Int where 0 <= it <= 60
 type AboveZero = Int where 1 <= it <= 60

@@ -196,7 +196,7 @@ fn Unit.unwoven(self, stretch: Stretch) -> Text {
   @length(stretch.length())
 }
 
-pub spec fn remark_for(layout: Layout, has_waste_left: Bool) -> [u8] {
+spec fn remark_for(layout: Layout, has_waste_left: Bool) -> [u8] {
   if layout.fringe.is_empty() {
     []
   } else {
