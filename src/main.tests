@@ -800,3 +800,127 @@ test "a number that's left out isn't guessed at" with scenarios {
     expect run_command(arguments) == refusal("{left_out.cut(' ').0} is needed")
   })
 }
+
+test "a width that's just over a perfect fit takes another repeat" with scenarios {
+  stdout = """
+    Warp ends         296 (37 repeats of 8)
+    Warp yarn         793.45 yd
+    Weft yarn         596.12 yd (assumes a balanced weave; see --picks)
+    Finished width    20.63 in
+
+    Width on loom     24.67 in
+    Length of an end  96.5 in
+    Weft picks        870 (12 per in)
+
+    Piece 1           72.5 in (870 picks)
+
+    """
+  with_tool(() => {
+    expect run_scarf("--width 20.0641") == CommandResult { stdout }
+  })
+}
+
+test "values may follow an equals sign, with each loss in another form" with scenarios {
+  arguments = "--width='13 1/3' --length=60 --sett=12 --repeat=8 --waste=24 --warp-take-up=0.1 "
+    + "--warp-shrinkage='7 1/2%' --weft-take-up=1/3 --weft-shrinkage=0"
+  stdout = """
+    Warp ends         240 (30 repeats of 8)
+    Warp yarn         640.6 yd
+    Weft yarn         480.56 yd (assumes a balanced weave; see --picks)
+    Finished width    13.34 in
+
+    Width on loom     20 in
+    Length of an end  96.09 in
+    Weft picks        865 (12 per in)
+
+    Piece 1           72.09 in (865 picks)
+
+    """
+  with_tool(() => { expect run_command(arguments) == CommandResult { stdout } })
+}
+
+test "with no waste, an end is just its pieces and both fringes of each" with scenarios {
+  options = "--length 60+60 --repeat 300 --waste 0 --fringe 6"
+  stdout = """
+    Warp ends         300 (1 repeat of 300)
+    Warp yarn         1426 yd
+    Weft yarn         1208.34 yd (assumes a balanced weave; see --picks)
+    Finished width    20.9 in
+
+    Width on loom     25 in
+    Length of an end  171.12 in
+    Weft picks        1740 (12 per in)
+
+    Each fringe       6.53 in
+    Piece 1           72.5 in (870 picks)
+    Piece 2           72.5 in (870 picks)
+
+    """
+  with_tool(() => { expect run_scarf(options) == CommandResult { stdout } })
+}
+
+test "after a sample, a waste of exactly one fringe leaves nothing for tying on" with scenarios {
+  options = "{fringed} --fringe-in-waste --waste 6.53 --sample 1"
+  stdout = """
+    Warp ends         184 (23 repeats of 8)
+    Warp yarn         504.16 yd
+    Weft yarn         408.21 yd
+    Finished width    10.26 in
+
+    Width on loom     12.27 in
+    Length of an end  98.64 in
+    Weft picks        1198 (14 per in)
+
+    Sample            1 in (14 picks)
+    Each fringe       6.53 in (last from the waste; leaves nothing for tying on)
+    Piece 1           84.58 in (1184 picks)
+
+    """
+  with_tool(() => { expect run_scarf(options) == CommandResult { stdout } })
+}
+
+test "a second --length is reported ahead of an earlier mistake" with scenarios {
+  with_tool(() => {
+    expect run_scarf("--sett 0 --length 4x28 --length 60") == refusal(only_one_length)
+  })
+}
+
+test "the whole help is printed, even after a second --length" with scenarios {
+  stdout = """
+    usage: sett [options]
+    Works out the warp ends and the yarn for a cloth, from its size after washing.
+    Nothing is added for floating or doubled selvedge ends. Each takes one more length of an end.
+    Write a number as 12, 12.5, 25/2 or '12 1/2', and a loss as 10%, 0.1 or 1/10.
+    For several pieces on one warp, join groups with +, in weaving order, up to 1000 pieces in all.
+    Four towels of 28 and then a runner of 60, all hemmed, with a sample first, are
+    --length 4x28+60 --hem 1 --sample 6. A piece's length leaves out its hems and fringe.
+    A second --length is refused, so join the pieces with +.
+    If any other option is given twice, the last one counts.
+    A scarf of 70, whose fringes of 6 are the warp that's tied on and left over, is
+    --length 70 --fringe 6 --fringe-in-waste. That shortens each end, by no more than the waste.
+    If the waste at the front or the back is shorter than the printed fringe that comes out of it,
+    add what it lacks to --waste.
+    The report ends with what to weave. Those are lengths of warp before take-up, so measure them
+    under full tension. Weaving slack cloth to them runs out of warp.
+      --width LENGTH         the width wanted after washing (required)
+      --length PIECES        each piece's length after washing, as 60 or 4x28+60 (required)
+      --sett ENDS            ends per inch or cm on the loom (required)
+      --repeat ENDS          ends in one pattern repeat (required)
+      --waste LENGTH         the length of each end that's wasted in tying on (required)
+      --warp-take-up LOSS    length lost in weaving (required)
+      --warp-shrinkage LOSS  length then lost in washing (required)
+      --weft-take-up LOSS    width lost in weaving (required)
+      --weft-shrinkage LOSS  width then lost in washing (required)
+      --picks PICKS          weft rows per inch or cm on the loom (default: the sett)
+      --hem LENGTH           cloth at each end of every piece, after washing (default: 0)
+      --fringe LENGTH        unwoven warp at each end of every piece, after washing (default: 0)
+      --fringe-in-waste      take the first and last fringe from the waste (after a sample, the last)
+      --sample LENGTH        woven once before the first piece, under tension (default: 0)
+      --unit NAME            the unit of every length, and of the sett (one of inches, in, cm) (inches by default)
+      -h, --help
+
+    """
+  with_tool(() => {
+    expect run_command("--length 4x28 --length 60 --help") == CommandResult { stdout }
+  })
+}
