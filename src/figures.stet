@@ -3,8 +3,8 @@
 import ./fraction { Fraction }
 import ./pieces { Group }
 import ./plan {
-  Cloth, FromWaste, Layout, Stretch, length_from_picks, length_of_groups, length_wanted,
-  with_option,
+  Cloth, FromWaste, Layout, OuterFringes, Stretch, length_from_picks, length_of_groups,
+  length_wanted, with_option,
 }
 import ./ratio { Ratio, exact, order_carries, plus_keeps_order, times_keeps_order, whole }
 
@@ -20,7 +20,7 @@ pub spec data Figures {
   fringe: Span,
   hem: Span,
   batches: List<Batch>,
-  from_waste: Int,  // the hundredths of fringe, in all, that come out of the waste
+  from_waste: FromWaste,
 }
 
 pub spec fn Span.length(self) -> Ratio { Ratio { top: @hundredths, bottom: 100 } }
@@ -35,15 +35,15 @@ pub spec fn figures_of(layout: Layout) -> Figures {
     fringe: span_of(layout.fringe),
     hem: span_of(layout.hem),
     batches: layout.runs.map(run => Batch { count: run.count, each: span_of(run.each) }),
-    from_waste: fringes_in(layout.from_waste) * layout.fringe.hundredths.value(),
+    from_waste: layout.waste.taken,
   }
 }
 
 pub spec fn fringes_in(from_waste: FromWaste) -> Int {
   match from_waste {
-    :neither => 0
-    :last => 1
-    :first_and_last => 2
+    :nothing => 0
+    :some_of_it(:last) | :all_of_it(:last) => 1
+    :some_of_it(:first_and_last) | :all_of_it(:first_and_last) => 2
   }
 }
 
@@ -56,6 +56,11 @@ pub spec fn Figures.picks(self) -> Int {
 
 // The length of all of the fringes, of which each piece has two.
 pub spec fn Figures.fringe_hundredths(self) -> Int { 2 * pieces_in(@batches) * @fringe.hundredths }
+
+// The length of those that come out of the waste.
+pub spec fn Figures.hundredths_from_waste(self) -> Int {
+  fringes_in(@from_waste) * @fringe.hundredths
+}
 
 // The length of every part, as often as it occurs.
 pub spec fn Figures.hundredths(self) -> Int {
@@ -77,7 +82,7 @@ pub spec fn Figures.length_by_picks(self, per_unit: Ratio) -> Ratio {
 
 // The warp that the parts take up beside the waste, by each of those two ways.
 pub spec fn Figures.length_beside_waste(self) -> Ratio {
-  Ratio { top: @hundredths() - @from_waste, bottom: 100 }
+  Ratio { top: @hundredths() - @hundredths_from_waste(), bottom: 100 }
 }
 
 pub spec fn Figures.length_by_picks_beside_waste(self, per_unit: Ratio) -> Ratio {
@@ -85,7 +90,7 @@ pub spec fn Figures.length_by_picks_beside_waste(self, per_unit: Ratio) -> Ratio
 
   whole(@picks())
     .over(per_unit)
-    .plus(Ratio { top: @fringe_hundredths() - @from_waste, bottom: 100 })
+    .plus(Ratio { top: @fringe_hundredths() - @hundredths_from_waste(), bottom: 100 })
 }
 
 pub spec fn picks_in(batches: [Batch]) -> Int {
@@ -135,10 +140,26 @@ pub spec fn is_fringe_for(cloth: Cloth, span: Span) -> Bool {
     and not washed_fringe(cloth, span.hundredths - 1).is_at_least(exact(cloth.fringe))
 }
 
-// With the option, the last fringe comes out of the waste, and so does the first unless there's a
-// sample.
-pub spec fn fringes_from_waste(cloth: Cloth) -> Int {
-  if not cloth.fringe_in_waste { 0 } else if exact(cloth.sample).top > 0 { 1 } else { 2 }
+// The last fringe is next to the waste, and so is the first unless there's a sample.
+pub spec fn outer_fringes(cloth: Cloth) -> OuterFringes {
+  if exact(cloth.sample).top > 0 { :last } else { :first_and_last }
+}
+
+// The length of those fringes together.
+pub spec fn outer_length(cloth: Cloth, fringe: Span) -> Ratio {
+  count = if outer_fringes(cloth) is :last { 1 } else { 2 }
+  Ratio { top: count * fringe.hundredths, bottom: 100 }
+}
+
+// With --fringe-in-waste they come out of the waste, and take all of it if it's no longer than they
+// are.
+pub spec fn from_waste_for(cloth: Cloth, fringe: Span) -> FromWaste {
+  if not cloth.fringe_in_waste or fringe.hundredths == 0 { return :nothing }
+  if outer_length(cloth, fringe).is_at_least(exact(cloth.waste)) {
+    :all_of_it(outer_fringes(cloth))
+  } else {
+    :some_of_it(outer_fringes(cloth))
+  }
 }
 
 // There's a batch for each group, in the same order.
@@ -153,5 +174,5 @@ pub spec fn Figures.are_for(self, cloth: Cloth) -> Bool {
     and is_fringe_for(cloth, @fringe)
     and is_woven_for(cloth, @hem, cloth.hem)
     and are_batches_for(cloth, @batches, cloth.pieces.groups)
-    and @from_waste == fringes_from_waste(cloth) * @fringe.hundredths
+    and @from_waste == from_waste_for(cloth, @fringe)
 }

@@ -2,8 +2,8 @@
 import big { Nat }
 import ./density { Density }
 import ./figures {
-  figures_of, fringes_from_waste, fringes_in, hundredths_in, picks_in, pieces_in, is_fringe_for,
-  is_sample_for, is_woven_for, span_of,
+  figures_of, hundredths_in, picks_in, pieces_in, is_fringe_for, is_sample_for, is_woven_for,
+  span_of, from_waste_for, fringes_in,
 }
 import ./fraction { Fraction, Positive }
 import ./loss { Losses }
@@ -36,10 +36,8 @@ pub fn Cloth.picks_per_unit(self) -> Density { @given_picks else @sett }
 
 pub data Plan { threading: Threading, layout: Layout, warp: Warp, weft: Weft }
 pub data Threading { repeats: Nat, ends: Nat, loom_width: Fraction, finished_width: Fraction }
+pub data Warp { end_length: Fraction, total: Fraction }
 pub data Weft { picks: Nat, total: Fraction }
-
-// An end that has no waste left is just its pieces, hems, fringes and sample.
-pub data Warp { end_length: Fraction, total: Fraction, has_waste_left: Bool }
 
 // A stretch of the warp on the loom: the picks in it, and its length in hundredths. That's the
 // length that's printed, so the weaver can add these up and get the plan's own figures.
@@ -60,18 +58,27 @@ fn Stretch.times(self, count: PieceCount) -> Stretch {
 
 // What goes along the warp. There's a run for each group of pieces, and each piece has a hem and a
 // fringe of its own at both ends.
-pub data Layout {
-  sample: Stretch,
-  fringe: Stretch,
-  hem: Stretch,
-  runs: List<Run>,
-  from_waste: FromWaste,
+pub type Layout {
+  pub readonly sample: Stretch,
+  pub readonly fringe: Stretch,
+  pub readonly hem: Stretch,
+  pub readonly runs: List<Run>,
+  pub readonly waste: Waste,
 }
+  // The fringe's row shows no picks, and without that row nothing can be said to be from the waste.
+  claim @fringe.picks.is_zero()
+  claim if @fringe.is_empty() { @waste.taken is :nothing }
 
 pub data Run { count: PieceCount, each: Stretch }
 
-// Which of the two outer fringes come out of the waste.
-pub type FromWaste = neither | last | first_and_last
+// What the fringes take from the waste, and the hundredths of it that are left to add to an end.
+pub data Waste { taken: FromWaste, hundredths_left: Nat }
+
+// What the fringes take from the waste. If they take all of it, nothing is left for tying on.
+pub type FromWaste = nothing | some_of_it(OuterFringes) | all_of_it(OuterFringes)
+
+// The fringes that are next to the waste.
+pub type OuterFringes = last | first_and_last
 
 // The claims run forward, as the weaver does, where the code runs backward.
 pub spec fn after(losses: Losses, length: Ratio) -> Ratio {
@@ -85,6 +92,20 @@ pub spec fn washed_width(cloth: Cloth, ends: Int) -> Ratio {
 
 // The same cloth, with --fringe-in-waste.
 pub spec fn with_option(cloth: Cloth) -> Cloth { Cloth { ..cloth, fringe_in_waste: true } }
+
+// What's left is the fewest hundredths that make up the waste, with the fringes that are from it.
+spec fn is_rest_of_waste(cloth: Cloth, waste: Waste, fringe: Stretch) -> Bool {
+  left = waste.hundredths_left.value()
+  in_all = left + fringes_in(waste.taken) * fringe.hundredths.value()
+  Ratio { top: in_all, bottom: 100 }.is_at_least(exact(cloth.waste))
+    and (left == 0 or not Ratio { top: in_all - 1, bottom: 100 }.is_at_least(exact(cloth.waste)))
+    and (waste.taken is :nothing or (waste.taken is :all_of_it(_)) == (left == 0))
+}
+
+// Two layouts differ in nothing but their waste.
+pub spec fn have_same_parts(a: Layout, b: Layout) -> Bool {
+  a.sample == b.sample and a.fringe == b.fringe and a.hem == b.hem and a.runs == b.runs
+}
 
 // The finished length of all of the cloth that was asked for, with its hems.
 pub spec fn length_wanted(cloth: Cloth) -> Ratio {
@@ -119,12 +140,7 @@ pub fn plan_for(cloth: Cloth) -> Plan {
   // Both totals follow from the rounded count.
   claim result.threading == threading(cloth)
   claim result.layout == layout_for(cloth)
-  claim result.warp == warp_for(
-    cloth,
-    result.layout.total(),
-    result.layout.hundredths_from_waste(),
-    result.threading.ends,
-  )
+  claim result.warp == warp_for(cloth, result.layout, result.layout.total(), result.threading.ends)
   claim result.weft == weft_for(result.layout.total(), result.threading.loom_width)
 
   threaded = threading(cloth)
@@ -133,7 +149,7 @@ pub fn plan_for(cloth: Cloth) -> Plan {
   Plan {
     threading: threaded,
     layout,
-    warp: warp_for(cloth, used, layout.hundredths_from_waste(), threaded.ends),
+    warp: warp_for(cloth, layout, used, threaded.ends),
     weft: weft_for(used, threaded.loom_width),
   }
 }
@@ -166,7 +182,7 @@ fn threading(cloth: Cloth) -> Threading {
 
 fn layout_for(cloth: Cloth) -> Layout {
   claim figures_of(result).are_for(cloth)
-  claim fringes_in(result.from_waste) == fringes_from_waste(cloth)
+  claim is_rest_of_waste(cloth, result.waste, result.fringe)
 
   // This is worked out once, since the numbers may be long and the groups many.
   per_washed_unit = cloth.picks_per_unit().value.over(cloth.warp.kept())
@@ -175,19 +191,14 @@ fn layout_for(cloth: Cloth) -> Layout {
     runs.push(Run { count: group.count, each: woven_for(cloth, group.length, per_washed_unit) })
   }
 
+  fringe = fringe_for(cloth)
   Layout {
     sample: sample_for(cloth),
-    fringe: fringe_for(cloth),
+    fringe,
     hem: woven_for(cloth, cloth.hem, per_washed_unit),
     runs,
-    from_waste: from_waste_for(cloth),
+    waste: waste_for(cloth, fringe),
   }
-}
-
-// A sample lies between the front waste and the first fringe.
-fn from_waste_for(cloth: Cloth) -> FromWaste {
-  if not cloth.fringe_in_waste { return :neither }
-  if cloth.sample.is_zero() { :first_and_last } else { :last }
 }
 
 // A piece or a hem, given the picks that it takes to finish one inch or cm.
@@ -223,6 +234,28 @@ fn fringe_for(cloth: Cloth) -> Stretch {
   Stretch { picks: Nat.zero(), hundredths: on_loom.hundredths() }
 }
 
+fn waste_for(cloth: Cloth, fringe: Stretch) -> Waste {
+  claim result.taken == from_waste_for(cloth, span_of(fringe))
+  claim is_rest_of_waste(cloth, result, fringe)
+
+  // The weaver cuts each end to the length that's printed, so round before that's multiplied.
+  waste = cloth.waste.hundredths()
+  if not cloth.fringe_in_waste or fringe.hundredths.is_zero() {
+    return Waste { taken: :nothing, hundredths_left: waste }
+  }
+
+  // A sample lies between the front waste and the first fringe.
+  fringes: OuterFringes = if cloth.sample.is_zero() { :first_and_last } else { :last }
+  outer = fringe.times(if fringes is :last { 1 } else { 2 })
+
+  // Fringes that are longer than the waste use all of it, and still need their full length.
+  hundredths_left = waste.checked_sub(outer.hundredths) else Nat.zero()
+  Waste {
+    taken: if hundredths_left.is_zero() { :all_of_it(fringes) } else { :some_of_it(fringes) },
+    hundredths_left,
+  }
+}
+
 fn filled_by(picks: Nat, per_unit: Density) -> Stretch {
   claim result.picks == picks and span_of(result).is_filled(exact(per_unit.value))
 
@@ -234,7 +267,7 @@ fn Layout.total(self) -> Stretch {
   spec batches = figures_of(self).batches
 
   claim result.hundredths.value() == figures_of(self).hundredths()
-  claim if @fringe.picks.is_zero() { result.picks.value() == figures_of(self).picks() }
+  claim result.picks.value() == figures_of(self).picks()
 
   both_ends = @fringe.plus(@hem).times(2)
   var total = @sample
@@ -254,23 +287,17 @@ fn Layout.total(self) -> Stretch {
   total
 }
 
-fn Layout.hundredths_from_waste(self) -> Nat {
-  claim result.value() == figures_of(self).from_waste
-
-  match @from_waste {
-    :neither => Nat.zero()
-    :last => @fringe.hundredths
-    :first_and_last => @fringe.times(2).hundredths
-  }
-}
-
-// Of the warp that's used, `from_waste` hundredths are fringe that comes out of the waste.
-fn warp_for(cloth: Cloth, used: Stretch, from_waste: Nat, ends: Nat) -> Warp {
+// `used` is the layout's total. Only the claims look at `cloth`.
+fn warp_for(cloth: Cloth, layout: Layout, used: Stretch, ends: Nat) -> Warp {
   spec end = exact(result.end_length)
   spec shorter = Ratio { top: end.top - 1, bottom: 100 }
   spec parts = exact(used.length())
-  spec with_waste =
-    Ratio { top: parts.top - from_waste.value(), bottom: 100 }.plus(exact(cloth.waste))
+  spec with_waste = Ratio {
+    top: parts.top - figures_of(layout).hundredths_from_waste(),
+    bottom: 100,
+  }.plus(exact(cloth.waste))
+
+  proved require is_rest_of_waste(cloth, layout.waste, layout.fringe)
 
   // An end is the fewest hundredths that hold all of the parts, and that hold the waste beside
   // those that don't come out of it. There's that much for all of the ends.
@@ -278,19 +305,14 @@ fn warp_for(cloth: Cloth, used: Stretch, from_waste: Nat, ends: Nat) -> Warp {
   claim end.is_at_least(parts) and end.is_at_least(with_waste)
   claim not (shorter.is_at_least(parts) and shorter.is_at_least(with_waste))
   claim exact(result.total).equals(end.times(whole(ends.value())))
-  claim result.has_waste_left == (end.top > parts.top)
 
-  // The weaver cuts each end to the length that's printed, so round it before it's multiplied.
-  waste = cloth.waste.hundredths()
-
-  // Fringes that are longer than the waste use all of it, and still need their full length.
-  waste_left = waste.checked_sub(from_waste) else Nat.zero()
-  end_length = Fraction.of_hundredths(used.hundredths.add(waste_left))
-  Warp {
-    end_length,
-    total: end_length.times(Fraction.whole(ends)),
-    has_waste_left: not waste_left.is_zero(),
+  // Fringes take all of the waste just when that leaves an end with nothing but its parts.
+  claim if layout.waste.taken is not :nothing {
+    (layout.waste.taken is :all_of_it(_)) == (end.top == parts.top)
   }
+
+  end_length = Fraction.of_hundredths(used.hundredths.add(layout.waste.hundredths_left))
+  Warp { end_length, total: end_length.times(Fraction.whole(ends)) }
 }
 
 fn weft_for(used: Stretch, loom_width: Fraction) -> Weft {

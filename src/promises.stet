@@ -3,22 +3,22 @@
 // that of every piece and hem together.
 import ./density { Density }
 import ./figures {
-  Figures, Span, figures_of, fringes_from_waste, is_fringe_for, is_woven_for,
+  Figures, Span, figures_of, fringes_in, from_waste_for, outer_length, is_fringe_for, is_woven_for,
   parts_ignore_the_option, span_of, picks_fit, picks_give_it_all, washed_fringe,
 }
 import ./fraction { Fraction }
 import ./numerals { number_value }
 import ./plan {
-  Cloth, Layout, Plan, Stretch, Warp, after, length_from_end, length_from_picks, length_wanted,
-  losses_never_add, plan_for, washed_width, with_option,
+  Cloth, have_same_parts, Plan, Stretch, Warp, after, length_from_end, length_from_picks,
+  length_wanted, losses_never_add, plan_for, washed_width, with_option,
 }
 import ./ratio {
   Ratio, exact, factor_changes_sides, order_carries, plus_keeps_order, times_keeps_order, whole,
 }
 import ./reading {
-  assumes_back, assumes_front, fringe_remark_in, beat_in, beside, count_in, density_in, figures_in,
-  length_in, only_fringe_gains, same_but_for_the_warp, says_balanced, says_nothing_is_left,
-  waste_remark, without_balanced_remark, yard_or_meter, yarn_in,
+  beat_in, beside, count_in, density_in, figures_in, length_in, only_fringe_gains,
+  same_but_for_the_warp, says_balanced, waste_remark, without_balanced_remark, yard_or_meter,
+  yarn_in,
 }
 import ./report { Unit, rows, rows_gain_remark }
 
@@ -168,7 +168,7 @@ pub proof fn every_part_fits(cloth: Cloth, unit: Unit) {
     and end_length.is_at_least(figures.length_by_picks(per_unit))
     and end_length.is_at_least(figures.length_beside_waste().plus(waste))
     and end_length.is_at_least(figures.length_by_picks_beside_waste(per_unit).plus(waste))
-    and (cloth.fringe_in_waste or figures.from_waste == 0)
+    and (cloth.fringe_in_waste or figures.from_waste is :nothing)
 
   report_has_the_plan(cloth, unit)
   if beat_in(printed, unit) is some(per_unit)
@@ -185,12 +185,11 @@ pub proof fn bare_end_says_so(cloth: Cloth, unit: Unit) {
   spec takes_a_fringe = cloth.fringe_in_waste and exact(cloth.fringe).top > 0
   claim figures_in(printed, unit) is some(figures)
     and length_in(beside(printed, 6, "Length of an end"), unit) is some(end_length)
-    and says_nothing_is_left(fringe_remark_in(printed))
+    and (figures.from_waste is :all_of_it(_))
       == (takes_a_fringe and end_length.equals(figures.length()))
 
   plan = plan_for(cloth)
   report_has_the_plan(cloth, unit)
-  remarks_read_right(fringes_from_waste(cloth))
   only_no_fringe_is_empty(cloth, span_of(plan.layout.fringe))
   if length_in(beside(printed, 6, "Length of an end"), unit) is some(end_length) {
     same_end_is_as_bare(
@@ -206,23 +205,32 @@ pub proof fn bare_end_says_so(cloth: Cloth, unit: Unit) {
 // tying on gives that warning instead.
 pub proof fn row_says_what_each_side_needs(cloth: Cloth, unit: Unit, front: Fraction) {
   spec printed = rows(cloth, plan_for(cloth), unit)
-  spec remark = fringe_remark_in(printed)
   spec back = exact(cloth.waste).minus(exact(front))
 
   require back.top >= 0
 
   claim figures_in(printed, unit) is some(figures)
     and length_in(beside(printed, 6, "Length of an end"), unit) is some(end_length)
-    and (says_nothing_is_left(remark)
-      or assumes_front(remark) and not exact(front).is_at_least(figures.fringe.length())
-      or assumes_back(remark) and not back.is_at_least(figures.fringe.length())
-      or end_length.is_at_least(warp_needed(figures, exact(front), back)))
+    and if has_what_the_row_assumes(figures, exact(front), back) {
+      end_length.is_at_least(warp_needed(figures, exact(front), back))
+    }
 
   every_part_fits(cloth, unit)
   report_has_the_plan(cloth, unit)
   if length_in(beside(printed, 6, "Length of an end"), unit) is some(end_length) {
-    remarks_read_right(fringes_from_waste(cloth))
     sides_will_do(cloth, figures_of(plan_for(cloth).layout), exact(front), end_length)
+  }
+}
+
+// The waste on each side that the row names is as long as a fringe. No split will do for a row that
+// leaves nothing for tying on.
+spec fn has_what_the_row_assumes(figures: Figures, front: Ratio, back: Ratio) -> Bool {
+  fringe = figures.fringe.length()
+  match figures.from_waste {
+    :nothing => true
+    :some_of_it(:last) => back.is_at_least(fringe)
+    :some_of_it(:first_and_last) => front.is_at_least(fringe) and back.is_at_least(fringe)
+    :all_of_it(_) => false
   }
 }
 
@@ -257,17 +265,18 @@ pub proof fn weft_takes_every_part(cloth: Cloth, unit: Unit) {
 // remark on the fringe's row, which says which fringes come out of the waste.
 pub proof fn option_changes_nothing_else(cloth: Cloth, unit: Unit) {
   spec changed = with_option(cloth)
-  spec fringes = fringes_from_waste(changed)
 
   require not cloth.fringe_in_waste
 
   claim if rows(cloth, plan_for(cloth), unit) returns before
       and rows(changed, plan_for(changed), unit) returns printed {
     same_but_for_the_warp(before, printed)
-      and (only_fringe_gains(before[9..], printed[9..], waste_remark(fringes, true))
-        or only_fringe_gains(before[9..], printed[9..], waste_remark(fringes, false)))
+      and figures_in(printed, unit) is some(figures)
+      and figures.from_waste == from_waste_for(changed, figures.fringe)
+      and only_fringe_gains(before[9..], printed[9..], waste_remark(figures.from_waste))
   }
 
+  report_has_the_plan(changed, unit)
   plan_ignores_the_option(cloth)
   rows_gain_remark(unit, cloth, plan_for(cloth), plan_for(changed))
 }
@@ -304,7 +313,7 @@ pub proof fn option_never_lengthens_an_end(cloth: Cloth, unit: Unit) {
 }
 
 spec fn is_shortened(cloth: Cloth, figures: Figures, was: Ratio, end_length: Ratio) -> Bool {
-  outer = Ratio { top: fringes_from_waste(cloth) * figures.fringe.hundredths, bottom: 100 }
+  outer = outer_length(cloth, figures.fringe)
   if exact(cloth.waste).is_at_least(outer) {
     end_length.equals(was.minus(outer))
   } else {

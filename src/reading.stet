@@ -2,6 +2,7 @@
 // slip in Unit's table can't pass.
 import ./figures { Batch, Figures, Span, pieces_in }
 import ./numerals { decimal_value, number_value, whole_value }
+import ./plan { FromWaste }
 import ./ratio { Ratio, whole }
 import ./report { Unit }
 
@@ -83,15 +84,20 @@ pub spec fn figures_in(rows: [List<Text>], unit: Unit) -> Figures? {
 
 // Every row has to be read. A sample, a fringe or a hem that has no row is taken to be none.
 pub spec fn loom_figures_in(rows: [List<Text>], unit: Unit) -> Figures? {
-  nothing = Span { picks: 0, hundredths: 0 }
+  no_span = Span { picks: 0, hundredths: 0 }
   (sample, after_sample) = first_if(rows, "Sample")
   (fringe, after_fringe) = first_if(after_sample, "Each fringe")
   (hem, pieces) = first_if(after_fringe, "Each hem")
-  (bare, from_waste) = if fringe is some(cell) { try fringe_in(cell, unit) } else { (nothing, 0) }
+  (bare, from_waste) = if fringe is some(cell) {
+    try fringe_in(cell, unit)
+  } else {
+    (no_span, FromWaste.nothing)
+  }
+
   Figures {
-    sample: if sample is some(cell) { try woven_in(cell, unit) } else { nothing },
+    sample: if sample is some(cell) { try woven_in(cell, unit) } else { no_span },
     fringe: bare,
-    hem: if hem is some(cell) { try woven_in(cell, unit) } else { nothing },
+    hem: if hem is some(cell) { try woven_in(cell, unit) } else { no_span },
     batches: try batches_in(pieces, unit),
     from_waste,
   }
@@ -130,19 +136,34 @@ pub spec fn woven_in(cell: [u8], unit: Unit) -> Span? {
   Span { ..try unwoven_in(try length.strip_suffix(" "), unit), picks: try count_in(try remark) }
 }
 
-// The length of "6.53 in (last from the waste; …)", and the hundredths that it says are from the
-// waste.
-pub spec fn fringe_in(cell: [u8], unit: Unit) -> (Span, Int)? {
-  remark = remark_in(cell)
-  span = try unwoven_in(try cell.strip_suffix(remark), unit)
-  (span, (try fringes_named(remark)) * span.hundredths)
+// The length of "6.53 in (last from the waste; …)", and what it says is from the waste.
+pub spec fn fringe_in(cell: [u8], unit: Unit) -> (Span, FromWaste)? {
+  remark = if cell.find('(') is some(at) and at > 0 { cell[at - 1..] } else { [] }
+  (try unwoven_in(try cell.strip_suffix(remark), unit), try from_waste_in(remark))
 }
 
-// How many fringes a remark says are from the waste.
-pub spec fn fringes_named(remark: [u8]) -> Int? {
-  if remark.is_empty() { return 0 }
-  if remark == waste_remark(1, true) or remark == waste_remark(1, false) { return 1 }
-  if remark == waste_remark(2, true) or remark == waste_remark(2, false) { 2 } else { none }
+// What a remark says is from the waste, or none if it isn't one of `waste_remark`'s.
+pub spec fn from_waste_in(remark: [u8]) -> FromWaste? {
+  cases: [FromWaste] = [
+    :nothing,
+    :some_of_it(:last),
+    :some_of_it(:first_and_last),
+    :all_of_it(:last),
+    :all_of_it(:first_and_last),
+  ]
+  cases.first_where(from_waste => waste_remark(from_waste) == remark)
+}
+
+// What follows the length on the fringe's row.
+pub spec fn waste_remark(from_waste: FromWaste) -> [u8] {
+  match from_waste {
+    :nothing => ""
+    :some_of_it(:last) => " (last from the waste; assumes that much at the back)"
+    :some_of_it(:first_and_last) =>
+      " (first and last from the waste; assumes that much at front and back)"
+    :all_of_it(:last) => " (last from the waste; leaves nothing for tying on)"
+    :all_of_it(:first_and_last) => " (first and last from the waste; leaves nothing for tying on)"
+  }
 }
 
 // The length of "2.18 in", which has to be in whole hundredths.
@@ -150,46 +171,6 @@ pub spec fn unwoven_in(cell: [u8], unit: Unit) -> Span? {
   length = try length_in(cell, unit)
   span = Span { picks: 0, hundredths: length.top * 100 / length.bottom }
   if span.length().equals(length) { span } else { none }
-}
-
-// What follows the length on the fringe's row, or nothing if there's no such row.
-pub spec fn fringe_remark_in(rows: [List<Text>]) -> [u8] {
-  if rows.size < 9 { [] } else { loom_remark_in(rows[9..]) }
-}
-
-pub spec fn loom_remark_in(rows: [List<Text>]) -> [u8] {
-  (_, after_sample) = first_if(rows, "Sample")
-  if first_if(after_sample, "Each fringe").0 is some(cell) { remark_in(cell) } else { [] }
-}
-
-// The end of a cell, from the space before its first bracket.
-pub spec fn remark_in(cell: [u8]) -> [u8] {
-  if cell.find('(') is some(at) and at > 0 { cell[at - 1..] } else { [] }
-}
-
-// Whether a remark says that the waste on that side has to be as long as a fringe.
-pub spec fn assumes_front(remark: [u8]) -> Bool {
-  remark.ends_with("; assumes that much at front and back)")
-}
-
-pub spec fn assumes_back(remark: [u8]) -> Bool {
-  assumes_front(remark) or remark.ends_with("; assumes that much at the back)")
-}
-
-pub spec fn says_nothing_is_left(remark: [u8]) -> Bool {
-  remark == " (last from the waste; leaves nothing for tying on)"
-    or remark == " (first and last from the waste; leaves nothing for tying on)"
-}
-
-// What the fringe's row says if this many fringes come out of the waste.
-pub spec fn waste_remark(fringes: Int, has_waste_left: Bool) -> [u8] {
-  match fringes {
-    1 if has_waste_left => " (last from the waste; assumes that much at the back)"
-    1 => " (last from the waste; leaves nothing for tying on)"
-    2 if has_waste_left => " (first and last from the waste; assumes that much at front and back)"
-    2 => " (first and last from the waste; leaves nothing for tying on)"
-    else => ""
-  }
 }
 
 // The first nine rows of two reports are the same, but for the warp yarn and the length of an end.

@@ -2,17 +2,16 @@
 import big { Nat }
 import unicode
 import ./density { Density }
-import ./figures { figures_of, fringes_in, pieces_in, span_of }
+import ./figures { Span, figures_of, pieces_in, span_of }
 import ./fraction { Fraction }
 import ./numerals { decimal_value }
 import ./pieces { PieceCount }
-import ./plan { Cloth, FromWaste, Layout, Plan, Stretch, with_option }
+import ./plan { Cloth, FromWaste, Layout, Plan, Stretch, have_same_parts, with_option }
 import ./ratio { Ratio, exact }
 import ./reading {
-  fringes_named, fringe_remark_in, loom_remark_in, remark_in, only_fringe_gains,
-  same_but_for_the_warp, waste_remark, batches_in, figures_in, fringe_in, loom_figures_in,
-  pieces_named, unwoven_in, woven_in, beside, count_in, density_in, is_rounded_up, length_in,
-  says_balanced, without_balanced_remark, yard_or_meter, yarn_in,
+  from_waste_in, only_fringe_gains, same_but_for_the_warp, waste_remark, batches_in, figures_in,
+  fringe_in, loom_figures_in, pieces_named, unwoven_in, woven_in, beside, count_in, density_in,
+  is_rounded_up, length_in, says_balanced, without_balanced_remark, yard_or_meter, yarn_in,
 }
 
 part proofs/report
@@ -56,22 +55,15 @@ pub fn rows(cloth: Cloth, plan: Plan, unit: Unit) -> List<List<Text>> {
   claim density_in(beside(result, 7, "Weft picks"), unit)
     == some((cloth.given_picks else cloth.sett).spelling.bytes)
 
-  // The last rows give every part's length and picks, how many pieces each row is for, and how much
-  // fringe is from the waste.
-  claim if plan.layout.fringe.picks.is_zero() {
-    figures_in(result, unit) == figures_of(plan.layout)
-  }
-
-  // A fringe's row has the remark for the fringes that are from the waste, and for what they leave.
-  claim fringe_remark_in(result) == remark_for(plan.layout, plan.warp.has_waste_left)
+  // The last rows give every part's length and picks, how many pieces each row is for, and what the
+  // fringes take from the waste.
+  claim figures_in(result, unit) == figures_of(plan.layout)
 
   // This lets a proof compare two reports row by row.
-  claim summary_rows(cloth, plan, unit) returns _
-    and unit.loom_rows(plan.layout, plan.warp.has_waste_left) returns _
-  claim result
-    == summary_rows(cloth, plan, unit) + unit.loom_rows(plan.layout, plan.warp.has_waste_left)
+  claim summary_rows(cloth, plan, unit) returns _ and unit.loom_rows(plan.layout) returns _
+  claim result == summary_rows(cloth, plan, unit) + unit.loom_rows(plan.layout)
 
-  summary_rows(cloth, plan, unit) + unit.loom_rows(plan.layout, plan.warp.has_waste_left)
+  summary_rows(cloth, plan, unit) + unit.loom_rows(plan.layout)
 }
 
 fn summary_rows(cloth: Cloth, plan: Plan, unit: Unit) -> List<List<Text>> {
@@ -94,21 +86,20 @@ fn summary_rows(cloth: Cloth, plan: Plan, unit: Unit) -> List<List<Text>> {
 }
 
 // Says what to weave.
-fn Unit.loom_rows(self, layout: Layout, has_waste_left: Bool) -> List<List<Text>> {
-  claim if layout.fringe.picks.is_zero() { loom_figures_in(result, self) == figures_of(layout) }
-  claim loom_remark_in(result) == remark_for(layout, has_waste_left)
-  claim @extra_rows(layout, has_waste_left) returns _ and @piece_rows(layout) returns _
-  claim result == @extra_rows(layout, has_waste_left) + @piece_rows(layout)
+fn Unit.loom_rows(self, layout: Layout) -> List<List<Text>> {
+  claim loom_figures_in(result, self) == figures_of(layout)
+  claim @extra_rows(layout) returns _ and @piece_rows(layout) returns _
+  claim result == @extra_rows(layout) + @piece_rows(layout)
 
-  @extra_rows(layout, has_waste_left) + @piece_rows(layout)
+  @extra_rows(layout) + @piece_rows(layout)
 }
 
 // A sample, a fringe or a hem that's 0 is left out.
-fn Unit.extra_rows(self, layout: Layout, has_waste_left: Bool) -> List<List<Text>> {
+fn Unit.extra_rows(self, layout: Layout) -> List<List<Text>> {
   var found = List<List<Text>>()
   if not layout.sample.is_empty() { found.push(["Sample", @woven(layout.sample)]) }
   if not layout.fringe.is_empty() {
-    found.push(["Each fringe", @fringe(layout.fringe, layout.from_waste, has_waste_left)])
+    found.push(["Each fringe", @fringe(layout.fringe, layout.waste.taken)])
   }
 
   if not layout.hem.is_empty() { found.push(["Each hem", @woven(layout.hem)]) }
@@ -162,30 +153,26 @@ fn Unit.woven(self, stretch: Stretch, remark: Str = "") -> Text {
   "{@unwoven(stretch)} ({stretch.picks.decimal()} {noun}){remark}"
 }
 
-fn Unit.fringe(self, stretch: Stretch, from_waste: FromWaste, has_waste_left: Bool) -> Text {
-  claim fringe_in(result, self) is some((shown, in_waste))
-    and shown.picks == 0
-    and shown.hundredths == stretch.hundredths.value()
-    and in_waste == fringes_in(from_waste) * shown.hundredths
-  claim remark_in(result) == waste_remark(fringes_in(from_waste), has_waste_left)
-  claim result.bytes
-    == @unwoven(stretch).bytes + waste_remark(fringes_in(from_waste), has_waste_left)
+fn Unit.fringe(self, stretch: Stretch, from_waste: FromWaste) -> Text {
+  claim fringe_in(result, self)
+    == (Span { picks: 0, hundredths: stretch.hundredths.value() }, from_waste)
+  claim result.bytes == @unwoven(stretch).bytes + waste_remark(from_waste)
 
-  "{@unwoven(stretch)}{fringe_remark(from_waste, has_waste_left)}"
+  "{@unwoven(stretch)}{fringe_remark(from_waste)}"
 }
 
-fn fringe_remark(from_waste: FromWaste, has_waste_left: Bool) -> Str {
-  claim result.bytes == waste_remark(fringes_in(from_waste), has_waste_left)
-  claim fringes_named(result) == fringes_in(from_waste)
+fn fringe_remark(from_waste: FromWaste) -> Str {
+  claim result.bytes == waste_remark(from_waste)
+  claim from_waste_in(result) == from_waste
   claim result.is_empty() or result.size >= 2 and result[0] == ' ' and result[1] == '('
 
   match from_waste {
-    :neither => ""
-    :last if has_waste_left => " (last from the waste; assumes that much at the back)"
-    :last => " (last from the waste; leaves nothing for tying on)"
-    :first_and_last if has_waste_left =>
+    :nothing => ""
+    :some_of_it(:last) => " (last from the waste; assumes that much at the back)"
+    :some_of_it(:first_and_last) =>
       " (first and last from the waste; assumes that much at front and back)"
-    :first_and_last => " (first and last from the waste; leaves nothing for tying on)"
+    :all_of_it(:last) => " (last from the waste; leaves nothing for tying on)"
+    :all_of_it(:first_and_last) => " (first and last from the waste; leaves nothing for tying on)"
   }
 }
 
@@ -194,14 +181,6 @@ fn Unit.unwoven(self, stretch: Stretch) -> Text {
   claim not result.has('(')
 
   @length(stretch.length())
-}
-
-spec fn remark_for(layout: Layout, has_waste_left: Bool) -> [u8] {
-  if layout.fringe.is_empty() {
-    []
-  } else {
-    waste_remark(fringes_in(layout.from_waste), has_waste_left)
-  }
 }
 
 spec fn shows_length(cell: [u8], length: Fraction, unit: Unit) -> Bool {

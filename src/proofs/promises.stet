@@ -161,7 +161,7 @@ proof fn end_will_do(cloth: Cloth, figures: Figures, per_unit: Ratio, end: Ratio
   // The picks take the same room at the printed picks per unit as at the plan's.
   picks = whole(figures.picks())
   fringes = Ratio { top: figures.fringe_hundredths(), bottom: 100 }
-  wound = Ratio { top: figures.fringe_hundredths() - figures.from_waste, bottom: 100 }
+  wound = Ratio { top: figures.fringe_hundredths() - figures.hundredths_from_waste(), bottom: 100 }
   plus_keeps_order(picks.over(planned), picks.over(per_unit), fringes, fringes)
   plus_keeps_order(picks.over(planned), picks.over(per_unit), wound, wound)
 
@@ -181,13 +181,6 @@ proof fn end_will_do(cloth: Cloth, figures: Figures, per_unit: Ratio, end: Ratio
   order_carries(cut, measured.plus(waste), counted.plus(waste))
 }
 
-proof fn remarks_read_right(fringes: Int) {
-  claim if fringes == 2 { assumes_front(waste_remark(fringes, true)) }
-  claim if fringes == 1 or fringes == 2 { assumes_back(waste_remark(fringes, true)) }
-  claim if fringes == 1 or fringes == 2 { says_nothing_is_left(waste_remark(fringes, false)) }
-  claim not says_nothing_is_left(waste_remark(fringes, true))
-}
-
 proof fn only_no_fringe_is_empty(cloth: Cloth, fringe: Span) {
   require is_fringe_for(cloth, fringe)
   claim (fringe.hundredths > 0) == (exact(cloth.fringe).top > 0)
@@ -203,12 +196,12 @@ proof fn sides_will_do(cloth: Cloth, figures: Figures, front: Ratio, end: Ratio)
   spec back = waste.minus(front)
   spec fringe = figures.fringe.length()
   spec at_front = Ratio {
-    top: if fringes_from_waste(cloth) == 2 { fringe.top } else { 0 },
+    top: if fringes_in(figures.from_waste) == 2 { fringe.top } else { 0 },
     bottom: 100,
   }
 
   spec at_back = Ratio {
-    top: if fringes_from_waste(cloth) > 0 { fringe.top } else { 0 },
+    top: if fringes_in(figures.from_waste) > 0 { fringe.top } else { 0 },
     bottom: 100,
   }
 
@@ -291,7 +284,7 @@ proof fn plan_ignores_the_option(cloth: Cloth) {
   spec other = plan_for(with_option(cloth))
 
   claim other.threading == plan.threading
-  claim other.layout == Layout { ..plan.layout, from_waste: other.layout.from_waste }
+  claim have_same_parts(plan.layout, other.layout)
   claim other.weft == plan.weft
 
   parts_ignore_the_option(cloth, figures_of(plan.layout), figures_of(other.layout))
@@ -317,7 +310,21 @@ proof fn plan_shortens_the_end(cloth: Cloth) {
   parts_ignore_the_option(cloth, figures_of(plan_for(cloth).layout), figures_of(other.layout))
   prove figures_of(other.layout).hundredths() == figures_of(plan_for(cloth).layout).hundredths()
   figures = figures_of(other.layout)
-  ends_differ(exact(cloth.waste), figures.hundredths(), figures.from_waste, was.top, end.top)
+  end_is_the_shortest(cloth)
+  end_is_the_shortest(with_option(cloth))
+  outer = outer_length(with_option(cloth), figures.fringe)
+  prove figures.hundredths_from_waste() == outer.top
+  ends_differ(exact(cloth.waste), figures.hundredths(), outer.top, was.top, end.top)
+}
+
+proof fn end_is_the_shortest(cloth: Cloth) {
+  spec figures = figures_of(plan_for(cloth).layout)
+  spec end = exact(plan_for(cloth).warp.end_length)
+  spec waste = exact(cloth.waste)
+
+  claim end.bottom == 100
+  claim holds(end.top, figures.hundredths(), figures.hundredths_from_waste(), waste)
+  claim not holds(end.top - 1, figures.hundredths(), figures.hundredths_from_waste(), waste)
 }
 
 spec fn holds(end: Int, parts: Int, from_waste: Int, waste: Ratio) -> Bool {
