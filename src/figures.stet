@@ -4,7 +4,7 @@ import ./fraction { Fraction }
 import ./pieces { Group }
 import ./plan {
   Cloth, FromWaste, Layout, OuterFringes, Stretch, length_from_picks, length_of_groups,
-  length_wanted, with_option,
+  length_wanted, with_fringe_in_waste,
 }
 import ./ratio { Ratio, exact, order_carries, plus_keeps_order, times_keeps_order, whole }
 

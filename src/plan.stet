@@ -91,7 +91,7 @@ pub spec fn washed_width(cloth: Cloth, ends: Int) -> Ratio {
 }
 
 // The same cloth, with --fringe-in-waste.
-pub spec fn with_option(cloth: Cloth) -> Cloth { Cloth { ..cloth, fringe_in_waste: true } }
+pub spec fn with_fringe_in_waste(cloth: Cloth) -> Cloth { Cloth { ..cloth, fringe_in_waste: true } }
 
 // What's left is the fewest hundredths that make up the waste, with the fringes that are from it.
 spec fn is_rest_of_waste(cloth: Cloth, waste: Waste, fringe: Stretch) -> Bool {

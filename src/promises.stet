@@ -4,13 +4,13 @@
 import ./density { Density }
 import ./figures {
   Figures, Span, figures_of, fringes_in, from_waste_for, outer_length, is_fringe_for, is_woven_for,
-  parts_ignore_the_option, span_of, picks_fit, picks_give_it_all, washed_fringe,
+  parts_ignore_fringe_in_waste, span_of, picks_fit, picks_give_it_all, washed_fringe,
 }
 import ./fraction { Fraction }
 import ./numerals { number_value }
 import ./plan {
   Cloth, have_same_parts, Plan, Stretch, Warp, after, length_from_end, length_from_picks,
-  length_wanted, losses_never_add, plan_for, washed_width, with_option,
+  length_wanted, losses_never_add, plan_for, washed_width, with_fringe_in_waste,
 }
 import ./ratio {
   Ratio, exact, factor_changes_sides, order_carries, plus_keeps_order, times_keeps_order, whole,
@@ -49,7 +49,7 @@ pub proof fn warp_lasts(cloth: Cloth, unit: Unit) {
   plan_gives_it_all(cloth)
   some_ends_are_needed(cloth, plan.threading.ends.value())
   if yarn_in(beside(printed, 1, "Warp yarn"), unit) is some(yarn) {
-    warp_will_do(cloth, plan.threading.ends.value(), plan.warp, yarn, scale)
+    shared_yarn_gives_the_length(cloth, plan.threading.ends.value(), plan.warp, yarn, scale)
   }
 }
 
@@ -63,7 +63,7 @@ pub proof fn ends_are_long_enough(cloth: Cloth, unit: Unit) {
 
   plan_gives_it_all(cloth)
   if length_in(beside(printed, 6, "Length of an end"), unit) is some(end_length) {
-    longer_end_will_do(cloth, end_length, exact(plan_for(cloth).warp.end_length))
+    longer_end_gives_the_length(cloth, end_length, exact(plan_for(cloth).warp.end_length))
     losses_never_add(cloth.warp, end_length.minus(exact(cloth.waste)), length_wanted(cloth))
   }
 }
@@ -95,7 +95,12 @@ pub proof fn cloth_is_long_enough(cloth: Cloth, unit: Unit) {
   plan_gives_it_all(cloth)
   spelling_has_its_value(cloth.picks_per_unit())
   if number_value(cloth.picks_per_unit().spelling) is some(per_unit) {
-    same_beat_will_do(cloth, plan_for(cloth).weft.picks.value(), per_unit, length_wanted(cloth))
+    printed_beat_gives_the_length(
+      cloth,
+      plan_for(cloth).weft.picks.value(),
+      per_unit,
+      length_wanted(cloth),
+    )
   }
 }
 
@@ -113,7 +118,9 @@ pub proof fn weft_lasts(cloth: Cloth, unit: Unit) {
     and yarn.times(scale).is_at_least(whole(ends).over(exact(cloth.sett.value)).times(whole(picks)))
 
   plan_gives_it_all(cloth)
-  if yarn_in(total, unit) is some(yarn) { weft_will_do(cloth, plan_for(cloth), yarn, scale) }
+  if yarn_in(total, unit) is some(yarn) {
+    weft_yarn_covers_the_picks(cloth, plan_for(cloth), yarn, scale)
+  }
 }
 
 // The weft total says that it assumes a balanced weave when, and only when, no picks were given.
@@ -146,18 +153,18 @@ pub proof fn no_part_washes_short(cloth: Cloth, unit: Unit) {
   report_has_the_plan(cloth, unit)
   if beat_in(printed, unit) is some(per_unit) {
     figures = figures_of(plan_for(cloth).layout)
-    part_will_do(cloth, figures.hem, per_unit, cloth.hem)
+    woven_part_is_long_enough(cloth, figures.hem, per_unit, cloth.hem)
     prove every at, group in cloth.pieces.groups {
       is_long_enough(cloth, figures.batches[at].each, per_unit, group.length)
     } by {
-      part_will_do(cloth, figures.batches[at].each, per_unit, group.length)
+      woven_part_is_long_enough(cloth, figures.batches[at].each, per_unit, group.length)
     }
   }
 }
 
 // By the printed lengths or by the printed picks, every part fits on the printed end, however small
 // the waste is. So does the waste, which shares its warp only with the fringes that are said to be
-// from it. Without the option, there are none of those.
+// from it. Without --fringe-in-waste, there are none of those.
 pub proof fn every_part_fits(cloth: Cloth, unit: Unit) {
   spec printed = rows(cloth, plan_for(cloth), unit)
   spec waste = exact(cloth.waste)
@@ -174,7 +181,13 @@ pub proof fn every_part_fits(cloth: Cloth, unit: Unit) {
   if beat_in(printed, unit) is some(per_unit)
       and length_in(beside(printed, 6, "Length of an end"), unit) is some(end_length) {
     plan = plan_for(cloth)
-    end_will_do(cloth, figures_of(plan.layout), per_unit, exact(plan.warp.end_length), end_length)
+    printed_end_holds_every_part(
+      cloth,
+      figures_of(plan.layout),
+      per_unit,
+      exact(plan.warp.end_length),
+      end_length,
+    )
   }
 }
 
@@ -218,7 +231,12 @@ pub proof fn row_says_what_each_side_needs(cloth: Cloth, unit: Unit, front: Frac
   every_part_fits(cloth, unit)
   report_has_the_plan(cloth, unit)
   if length_in(beside(printed, 6, "Length of an end"), unit) is some(end_length) {
-    sides_will_do(cloth, figures_of(plan_for(cloth).layout), exact(front), end_length)
+    end_holds_either_sides_waste(
+      cloth,
+      figures_of(plan_for(cloth).layout),
+      exact(front),
+      end_length,
+    )
   }
 }
 
@@ -263,8 +281,8 @@ pub proof fn weft_takes_every_part(cloth: Cloth, unit: Unit) {
 
 // --fringe-in-waste changes nothing in the report but the warp yarn, the length of an end and the
 // remark on the fringe's row, which says which fringes come out of the waste.
-pub proof fn option_changes_nothing_else(cloth: Cloth, unit: Unit) {
-  spec changed = with_option(cloth)
+pub proof fn fringe_in_waste_changes_nothing_else(cloth: Cloth, unit: Unit) {
+  spec changed = with_fringe_in_waste(cloth)
 
   require not cloth.fringe_in_waste
 
@@ -277,14 +295,14 @@ pub proof fn option_changes_nothing_else(cloth: Cloth, unit: Unit) {
   }
 
   report_has_the_plan(changed, unit)
-  plan_ignores_the_option(cloth)
+  fringe_in_waste_keeps_the_rest_of_the_plan(cloth)
   rows_gain_remark(unit, cloth, plan_for(cloth), plan_for(changed))
 }
 
 // It never makes an end longer. If the waste has room for the fringes that come out of it, an end
 // is shorter by just their printed length. If it hasn't, an end holds the parts and nothing more.
-pub proof fn option_never_lengthens_an_end(cloth: Cloth, unit: Unit) {
-  spec changed = with_option(cloth)
+pub proof fn fringe_in_waste_never_lengthens_an_end(cloth: Cloth, unit: Unit) {
+  spec changed = with_fringe_in_waste(cloth)
   spec before = rows(cloth, plan_for(cloth), unit)
   spec printed = rows(changed, plan_for(changed), unit)
 

@@ -6,7 +6,7 @@ import ./figures { Span, figures_of, pieces_in, span_of }
 import ./fraction { Fraction }
 import ./numerals { decimal_value }
 import ./pieces { PieceCount }
-import ./plan { Cloth, FromWaste, Layout, Plan, Stretch, have_same_parts, with_option }
+import ./plan { Cloth, FromWaste, Layout, Plan, Stretch, have_same_parts, with_fringe_in_waste }
 import ./ratio { Ratio, exact }
 import ./reading {
   from_waste_in, only_fringe_gains, same_but_for_the_warp, waste_remark, batches_in, figures_in,

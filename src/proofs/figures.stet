@@ -186,8 +186,8 @@ proof fn fringe_is_unique(cloth: Cloth, a: Span, b: Span) {
 }
 
 // Only one set of parts is right for a cloth, and --fringe-in-waste has no say in it.
-pub proof fn parts_ignore_the_option(cloth: Cloth, without: Figures, with_it: Figures) {
-  require without.are_for(cloth), with_it.are_for(with_option(cloth))
+pub proof fn parts_ignore_fringe_in_waste(cloth: Cloth, without: Figures, with_it: Figures) {
+  require without.are_for(cloth), with_it.are_for(with_fringe_in_waste(cloth))
   claim with_it.sample == without.sample
   claim with_it.fringe == without.fringe
   claim with_it.hem == without.hem

@@ -6,7 +6,7 @@ proof fn some_ends_are_needed(cloth: Cloth, ends: Int) {
   claim ends > 0
 }
 
-proof fn longer_weave_will_do(cloth: Cloth, longer: Ratio, length: Ratio, wanted: Ratio) {
+proof fn longer_weave_gives_the_length(cloth: Cloth, longer: Ratio, length: Ratio, wanted: Ratio) {
   require longer.is_at_least(length), after(cloth.warp, length).is_at_least(wanted)
   claim after(cloth.warp, longer).is_at_least(wanted)
 
@@ -38,16 +38,21 @@ proof fn plan_gives_it_all(cloth: Cloth) {
   picks_fit(cloth, figures)
   room_is_left(end, figures.length_beside_waste(), exact(cloth.waste))
   order_carries(end.minus(exact(cloth.waste)), figures.length_beside_waste(), woven)
-  longer_weave_will_do(cloth, end.minus(exact(cloth.waste)), woven, length_wanted(cloth))
+  longer_weave_gives_the_length(cloth, end.minus(exact(cloth.waste)), woven, length_wanted(cloth))
 }
 
-proof fn longer_end_will_do(cloth: Cloth, longer: Ratio, end_length: Ratio) {
+proof fn longer_end_gives_the_length(cloth: Cloth, longer: Ratio, end_length: Ratio) {
   require longer.is_at_least(end_length)
   require length_from_end(cloth, end_length).is_at_least(length_wanted(cloth))
   claim length_from_end(cloth, longer).is_at_least(length_wanted(cloth))
 
   waste = exact(cloth.waste)
-  longer_weave_will_do(cloth, longer.minus(waste), end_length.minus(waste), length_wanted(cloth))
+  longer_weave_gives_the_length(
+    cloth,
+    longer.minus(waste),
+    end_length.minus(waste),
+    length_wanted(cloth),
+  )
 }
 
 proof fn spelling_has_its_value(density: Density) {
@@ -56,7 +61,7 @@ proof fn spelling_has_its_value(density: Density) {
     and exact(density.value).equals(meant)
 }
 
-proof fn same_beat_will_do(cloth: Cloth, picks: Int, per_unit: Ratio, wanted: Ratio) {
+proof fn printed_beat_gives_the_length(cloth: Cloth, picks: Int, per_unit: Ratio, wanted: Ratio) {
   spec planned = exact(cloth.picks_per_unit().value)
 
   require per_unit.top > 0, planned.equals(per_unit)
@@ -64,10 +69,21 @@ proof fn same_beat_will_do(cloth: Cloth, picks: Int, per_unit: Ratio, wanted: Ra
 
   claim length_from_picks(cloth, picks, per_unit).is_at_least(wanted)
 
-  longer_weave_will_do(cloth, whole(picks).over(per_unit), whole(picks).over(planned), wanted)
+  longer_weave_gives_the_length(
+    cloth,
+    whole(picks).over(per_unit),
+    whole(picks).over(planned),
+    wanted,
+  )
 }
 
-proof fn warp_will_do(cloth: Cloth, ends: Int, warp: Warp, yarn: Ratio, scale: Ratio) {
+proof fn shared_yarn_gives_the_length(
+  cloth: Cloth,
+  ends: Int,
+  warp: Warp,
+  yarn: Ratio,
+  scale: Ratio,
+) {
   require ends > 0, scale.top > 0, yarn.is_at_least(exact(warp.total).over(scale))
   require exact(warp.total).equals(exact(warp.end_length).times(whole(ends)))
   require length_from_end(cloth, exact(warp.end_length)).is_at_least(length_wanted(cloth))
@@ -77,7 +93,7 @@ proof fn warp_will_do(cloth: Cloth, ends: Int, warp: Warp, yarn: Ratio, scale: R
   // The yarn covers the total, which is an end's length for every end.
   order_carries(yarn.times(scale), exact(warp.total), exact(warp.end_length).times(whole(ends)))
   factor_changes_sides(yarn.times(scale), exact(warp.end_length), whole(ends))
-  longer_end_will_do(cloth, yarn.times(scale).over(whole(ends)), exact(warp.end_length))
+  longer_end_gives_the_length(cloth, yarn.times(scale).over(whole(ends)), exact(warp.end_length))
 }
 
 proof fn cuts_fit(ends: Int, warp: Warp, cut: Ratio, yarn: Ratio, scale: Ratio) {
@@ -97,7 +113,7 @@ proof fn cuts_fit(ends: Int, warp: Warp, cut: Ratio, yarn: Ratio, scale: Ratio) 
   order_carries(yarn.times(scale), end_length.times(whole(ends)), cut.times(whole(ends)))
 }
 
-proof fn weft_will_do(cloth: Cloth, plan: Plan, yarn: Ratio, scale: Ratio) {
+proof fn weft_yarn_covers_the_picks(cloth: Cloth, plan: Plan, yarn: Ratio, scale: Ratio) {
   spec ends = whole(plan.threading.ends.value())
   spec picks = whole(plan.weft.picks.value())
   spec loom_width = exact(plan.threading.loom_width)
@@ -133,18 +149,29 @@ proof fn report_has_the_plan(cloth: Cloth, unit: Unit) {
   spelling_has_its_value(cloth.picks_per_unit())
 }
 
-proof fn part_will_do(cloth: Cloth, part: Span, per_unit: Ratio, wanted: Fraction) {
+proof fn woven_part_is_long_enough(cloth: Cloth, part: Span, per_unit: Ratio, wanted: Fraction) {
   spec planned = exact(cloth.picks_per_unit().value)
 
   require per_unit.top > 0, planned.equals(per_unit), is_woven_for(cloth, part, wanted)
 
   claim is_long_enough(cloth, part, per_unit, wanted)
 
-  same_beat_will_do(cloth, part.picks, per_unit, exact(wanted))
-  longer_weave_will_do(cloth, part.length(), whole(part.picks).over(planned), exact(wanted))
+  printed_beat_gives_the_length(cloth, part.picks, per_unit, exact(wanted))
+  longer_weave_gives_the_length(
+    cloth,
+    part.length(),
+    whole(part.picks).over(planned),
+    exact(wanted),
+  )
 }
 
-proof fn end_will_do(cloth: Cloth, figures: Figures, per_unit: Ratio, end: Ratio, cut: Ratio) {
+proof fn printed_end_holds_every_part(
+  cloth: Cloth,
+  figures: Figures,
+  per_unit: Ratio,
+  end: Ratio,
+  cut: Ratio,
+) {
   spec planned = exact(cloth.picks_per_unit().value)
   spec waste = exact(cloth.waste)
   spec measured = figures.length_beside_waste()
@@ -191,7 +218,7 @@ proof fn same_end_is_as_bare(end: Ratio, cut: Ratio, parts: Int) {
   claim cut.equals(Ratio { top: parts, bottom: 100 }) == (end.top == parts)
 }
 
-proof fn sides_will_do(cloth: Cloth, figures: Figures, front: Ratio, end: Ratio) {
+proof fn end_holds_either_sides_waste(cloth: Cloth, figures: Figures, front: Ratio, end: Ratio) {
   spec waste = exact(cloth.waste)
   spec back = waste.minus(front)
   spec fringe = figures.fringe.length()
@@ -279,15 +306,15 @@ proof fn same_stretch(a: Stretch, b: Stretch) {
   a.hundredths.equals_by_value(b.hundredths)
 }
 
-proof fn plan_ignores_the_option(cloth: Cloth) {
+proof fn fringe_in_waste_keeps_the_rest_of_the_plan(cloth: Cloth) {
   spec plan = plan_for(cloth)
-  spec other = plan_for(with_option(cloth))
+  spec other = plan_for(with_fringe_in_waste(cloth))
 
   claim other.threading == plan.threading
   claim have_same_parts(plan.layout, other.layout)
   claim other.weft == plan.weft
 
-  parts_ignore_the_option(cloth, figures_of(plan.layout), figures_of(other.layout))
+  parts_ignore_fringe_in_waste(cloth, figures_of(plan.layout), figures_of(other.layout))
   same_stretch(plan.layout.sample, other.layout.sample)
   same_stretch(plan.layout.fringe, other.layout.fringe)
   same_stretch(plan.layout.hem, other.layout.hem)
@@ -298,21 +325,21 @@ proof fn plan_ignores_the_option(cloth: Cloth) {
 }
 
 proof fn plan_shortens_the_end(cloth: Cloth) {
-  spec other = plan_for(with_option(cloth))
+  spec other = plan_for(with_fringe_in_waste(cloth))
   spec was = exact(plan_for(cloth).warp.end_length)
   spec end = exact(other.warp.end_length)
 
   require not cloth.fringe_in_waste
 
   claim was.is_at_least(end)
-  claim is_shortened(with_option(cloth), figures_of(other.layout), was, end)
+  claim is_shortened(with_fringe_in_waste(cloth), figures_of(other.layout), was, end)
 
-  parts_ignore_the_option(cloth, figures_of(plan_for(cloth).layout), figures_of(other.layout))
+  parts_ignore_fringe_in_waste(cloth, figures_of(plan_for(cloth).layout), figures_of(other.layout))
   prove figures_of(other.layout).hundredths() == figures_of(plan_for(cloth).layout).hundredths()
   figures = figures_of(other.layout)
   end_is_the_shortest(cloth)
-  end_is_the_shortest(with_option(cloth))
-  outer = outer_length(with_option(cloth), figures.fringe)
+  end_is_the_shortest(with_fringe_in_waste(cloth))
+  outer = outer_length(with_fringe_in_waste(cloth), figures.fringe)
   prove figures.hundredths_from_waste() == outer.top
   ends_differ(exact(cloth.waste), figures.hundredths(), outer.top, was.top, end.top)
 }

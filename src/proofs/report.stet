@@ -13,7 +13,7 @@ pub proof fn rows_gain_remark(unit: Unit, cloth: Cloth, plan: Plan, other: Plan)
   require other.threading == plan.threading, other.weft == plan.weft
 
   claim if rows(cloth, plan, unit) returns before
-      and rows(with_option(cloth), other, unit) returns printed {
+      and rows(with_fringe_in_waste(cloth), other, unit) returns printed {
     same_but_for_the_warp(before, printed)
       and only_fringe_gains(before[9..], printed[9..], waste_remark(other.layout.waste.taken))
   }
