@@ -24,6 +24,8 @@ import ./report { Unit, rows, rows_gain_remark }
 
 part proofs/promises
 
+// ---- The cloth is as large as was asked for ----
+
 // The printed ends are the fewest whole repeats that are wide enough.
 pub proof fn cloth_is_wide_enough(cloth: Cloth, unit: Unit) {
   spec printed = rows(cloth, plan_for(cloth), unit)
@@ -35,61 +37,15 @@ pub proof fn cloth_is_wide_enough(cloth: Cloth, unit: Unit) {
     and not washed_width(cloth, ends - repeat).is_at_least(wanted)
 }
 
-// The printed warp yarn, shared evenly among the printed ends, gives the full length.
-pub proof fn warp_lasts(cloth: Cloth, unit: Unit) {
-  spec printed = rows(cloth, plan_for(cloth), unit)
-  spec scale = yard_or_meter(unit)
-  claim count_in(beside(printed, 0, "Warp ends")) is some(ends)
-    and ends > 0
-    and yarn_in(beside(printed, 1, "Warp yarn"), unit) is some(yarn)
-    and length_from_end(cloth, yarn.times(scale).over(whole(ends)))
-      .is_at_least(length_wanted(cloth))
-
-  plan = plan_for(cloth)
-  plan_gives_it_all(cloth)
-  some_ends_are_needed(cloth, plan.threading.ends.value())
-  if yarn_in(beside(printed, 1, "Warp yarn"), unit) is some(yarn) {
-    shared_yarn_gives_the_length(cloth, plan.threading.ends.value(), plan.warp, yarn, scale)
-  }
-}
-
-// An end that's cut to the printed length gives the full length. Whatever the losses are, it's no
-// shorter than the finished cloth and the waste together.
-pub proof fn ends_are_long_enough(cloth: Cloth, unit: Unit) {
-  spec printed = rows(cloth, plan_for(cloth), unit)
-  claim length_in(beside(printed, 6, "Length of an end"), unit) is some(end_length)
-    and length_from_end(cloth, end_length).is_at_least(length_wanted(cloth))
-    and end_length.minus(exact(cloth.waste)).is_at_least(length_wanted(cloth))
-
-  plan_gives_it_all(cloth)
-  if length_in(beside(printed, 6, "Length of an end"), unit) is some(end_length) {
-    longer_end_gives_the_length(cloth, end_length, exact(plan_for(cloth).warp.end_length))
-    losses_never_add(cloth.warp, end_length.minus(exact(cloth.waste)), length_wanted(cloth))
-  }
-}
-
-// The printed warp yarn is enough to cut all of the printed ends to the printed length.
-pub proof fn every_end_can_be_cut(cloth: Cloth, unit: Unit) {
-  spec printed = rows(cloth, plan_for(cloth), unit)
-  claim count_in(beside(printed, 0, "Warp ends")) is some(ends)
-    and length_in(beside(printed, 6, "Length of an end"), unit) is some(end_length)
-    and yarn_in(beside(printed, 1, "Warp yarn"), unit) is some(yarn)
-    and yarn.times(yard_or_meter(unit)).is_at_least(end_length.times(whole(ends)))
-
-  plan = plan_for(cloth)
-  if length_in(beside(printed, 6, "Length of an end"), unit) is some(cut)
-      and yarn_in(beside(printed, 1, "Warp yarn"), unit) is some(yarn) {
-    cuts_fit(plan.threading.ends.value(), plan.warp, cut, yarn, yard_or_meter(unit))
-  }
-}
-
-// The printed picks, beaten to the printed picks per unit, give the full length.
+// The printed picks per unit are those that were asked for, and the printed picks, beaten to that,
+// give the full length.
 pub proof fn cloth_is_long_enough(cloth: Cloth, unit: Unit) {
   spec cell = beside(rows(cloth, plan_for(cloth), unit), 7, "Weft picks")
   claim count_in(cell) is some(picks)
     and density_in(cell, unit) is some(density)
     and number_value(density) is some(per_unit)
     and per_unit.top > 0
+    and exact(cloth.picks_per_unit().value).equals(per_unit)
     and length_from_picks(cloth, picks, per_unit).is_at_least(length_wanted(cloth))
 
   plan_gives_it_all(cloth)
@@ -102,39 +58,6 @@ pub proof fn cloth_is_long_enough(cloth: Cloth, unit: Unit) {
       length_wanted(cloth),
     )
   }
-}
-
-// The printed picks give the full length, and the printed weft yarn takes each of them across all
-// of the printed ends.
-pub proof fn weft_lasts(cloth: Cloth, unit: Unit) {
-  spec printed = rows(cloth, plan_for(cloth), unit)
-  spec scale = yard_or_meter(unit)
-  spec total = without_balanced_remark(beside(printed, 2, "Weft yarn"))
-  claim count_in(beside(printed, 7, "Weft picks")) is some(picks)
-    and length_from_picks(cloth, picks, exact(cloth.picks_per_unit().value))
-      .is_at_least(length_wanted(cloth))
-    and count_in(beside(printed, 0, "Warp ends")) is some(ends)
-    and yarn_in(total, unit) is some(yarn)
-    and yarn.times(scale).is_at_least(whole(ends).over(exact(cloth.sett.value)).times(whole(picks)))
-
-  plan_gives_it_all(cloth)
-  if yarn_in(total, unit) is some(yarn) {
-    weft_yarn_covers_the_picks(cloth, plan_for(cloth), yarn, scale)
-  }
-}
-
-// The weft total says that it assumes a balanced weave when, and only when, no picks were given.
-pub proof fn guessed_weft_says_so(cloth: Cloth, unit: Unit) {
-  spec printed = rows(cloth, plan_for(cloth), unit)
-  claim says_balanced(beside(printed, 2, "Weft yarn")) == (cloth.given_picks is none)
-}
-
-// Whether it's measured or its picks are counted, this part washes to at least the length wanted.
-spec fn is_long_enough(cloth: Cloth, part: Span, per_unit: Ratio, wanted: Fraction) -> Bool {
-  require per_unit.top > 0
-
-  after(cloth.warp, part.length()).is_at_least(exact(wanted))
-    and length_from_picks(cloth, part.picks, per_unit).is_at_least(exact(wanted))
 }
 
 // Every piece that was asked for is listed in its place, and no piece, hem or fringe washes short.
@@ -159,6 +82,49 @@ pub proof fn no_part_washes_short(cloth: Cloth, unit: Unit) {
     } by {
       woven_part_is_long_enough(cloth, figures.batches[at].each, per_unit, group.length)
     }
+  }
+}
+
+// Whether it's measured or its picks are counted, this part washes to at least the length wanted.
+spec fn is_long_enough(cloth: Cloth, part: Span, per_unit: Ratio, wanted: Fraction) -> Bool {
+  require per_unit.top > 0
+
+  after(cloth.warp, part.length()).is_at_least(exact(wanted))
+    and length_from_picks(cloth, part.picks, per_unit).is_at_least(exact(wanted))
+}
+
+// ---- The warp lasts ----
+
+// There's at least one end, and the printed warp yarn is enough to cut all of the printed ends to
+// the printed length.
+pub proof fn every_end_can_be_cut(cloth: Cloth, unit: Unit) {
+  spec printed = rows(cloth, plan_for(cloth), unit)
+  claim count_in(beside(printed, 0, "Warp ends")) is some(ends)
+    and ends > 0
+    and length_in(beside(printed, 6, "Length of an end"), unit) is some(end_length)
+    and yarn_in(beside(printed, 1, "Warp yarn"), unit) is some(yarn)
+    and yarn.times(yard_or_meter(unit)).is_at_least(end_length.times(whole(ends)))
+
+  plan = plan_for(cloth)
+  some_ends_are_needed(cloth, plan.threading.ends.value())
+  if length_in(beside(printed, 6, "Length of an end"), unit) is some(cut)
+      and yarn_in(beside(printed, 1, "Warp yarn"), unit) is some(yarn) {
+    cuts_fit(plan.threading.ends.value(), plan.warp, cut, yarn, yard_or_meter(unit))
+  }
+}
+
+// An end that's cut to the printed length gives the full length. Whatever the losses are, it's no
+// shorter than the finished cloth and the waste together.
+pub proof fn ends_are_long_enough(cloth: Cloth, unit: Unit) {
+  spec printed = rows(cloth, plan_for(cloth), unit)
+  claim length_in(beside(printed, 6, "Length of an end"), unit) is some(end_length)
+    and length_from_end(cloth, end_length).is_at_least(length_wanted(cloth))
+    and end_length.minus(exact(cloth.waste)).is_at_least(length_wanted(cloth))
+
+  plan_gives_it_all(cloth)
+  if length_in(beside(printed, 6, "Length of an end"), unit) is some(end_length) {
+    longer_end_gives_the_length(cloth, end_length, exact(plan_for(cloth).warp.end_length))
+    losses_never_add(cloth.warp, end_length.minus(exact(cloth.waste)), length_wanted(cloth))
   }
 }
 
@@ -188,6 +154,97 @@ pub proof fn every_part_fits(cloth: Cloth, unit: Unit) {
       exact(plan.warp.end_length),
       end_length,
     )
+  }
+}
+
+// ---- The weft lasts ----
+
+// The printed weft picks are those of every piece, hem and sample that's listed, and the printed
+// weft yarn takes each of them across all of the printed ends.
+pub proof fn weft_lasts(cloth: Cloth, unit: Unit) {
+  spec printed = rows(cloth, plan_for(cloth), unit)
+  spec scale = yard_or_meter(unit)
+  spec sett = exact(cloth.sett.value)
+  spec total = without_balanced_remark(beside(printed, 2, "Weft yarn"))
+  claim figures_in(printed, unit) is some(figures)
+    and count_in(beside(printed, 7, "Weft picks")) == figures.picks()
+    and count_in(beside(printed, 0, "Warp ends")) is some(ends)
+    and yarn_in(total, unit) is some(yarn)
+    and yarn.times(scale).is_at_least(whole(ends).over(sett).times(whole(figures.picks())))
+
+  report_has_the_plan(cloth, unit)
+  if yarn_in(total, unit) is some(yarn) {
+    weft_yarn_covers_the_picks(cloth, plan_for(cloth), yarn, scale)
+  }
+}
+
+// The weft total says that it assumes a balanced weave when, and only when, no picks were given.
+pub proof fn guessed_weft_says_so(cloth: Cloth, unit: Unit) {
+  spec printed = rows(cloth, plan_for(cloth), unit)
+  claim says_balanced(beside(printed, 2, "Weft yarn")) == (cloth.given_picks is none)
+}
+
+// ---- Fringes from the waste ----
+
+// --fringe-in-waste changes nothing in the report but the warp yarn, the length of an end and the
+// remark on the fringe's row, which says which fringes come out of the waste.
+pub proof fn fringe_in_waste_changes_nothing_else(cloth: Cloth, unit: Unit) {
+  spec changed = with_fringe_in_waste(cloth)
+
+  require not cloth.fringe_in_waste
+
+  claim if rows(cloth, plan_for(cloth), unit) returns before
+      and rows(changed, plan_for(changed), unit) returns printed {
+    same_but_for_the_warp(before, printed)
+      and figures_in(printed, unit) is some(figures)
+      and figures.from_waste == from_waste_for(changed, figures.fringe)
+      and only_fringe_gains(before[9..], printed[9..], waste_remark(figures.from_waste))
+  }
+
+  report_has_the_plan(changed, unit)
+  fringe_in_waste_keeps_the_rest_of_the_plan(cloth)
+  rows_gain_remark(unit, cloth, plan_for(cloth), plan_for(changed))
+}
+
+// --fringe-in-waste never makes an end longer. If the waste has room for the fringes that come out
+// of it, an end is shorter by just their printed length. If it hasn't, an end holds the parts and
+// nothing more.
+pub proof fn fringe_in_waste_never_lengthens_an_end(cloth: Cloth, unit: Unit) {
+  spec changed = with_fringe_in_waste(cloth)
+  spec before = rows(cloth, plan_for(cloth), unit)
+  spec printed = rows(changed, plan_for(changed), unit)
+
+  require not cloth.fringe_in_waste
+
+  claim length_in(beside(before, 6, "Length of an end"), unit) is some(was)
+    and length_in(beside(printed, 6, "Length of an end"), unit) is some(end_length)
+    and figures_in(printed, unit) is some(figures)
+    and was.is_at_least(end_length)
+    and is_shortened(changed, figures, was, end_length)
+
+  report_has_the_plan(cloth, unit)
+  report_has_the_plan(changed, unit)
+  plan_shortens_the_end(cloth)
+  if length_in(beside(before, 6, "Length of an end"), unit) is some(was)
+      and length_in(beside(printed, 6, "Length of an end"), unit) is some(end_length) {
+    printed_ends_agree(
+      changed,
+      figures_of(plan_for(changed).layout),
+      exact(plan_for(cloth).warp.end_length),
+      exact(plan_for(changed).warp.end_length),
+      was,
+      end_length,
+    )
+  }
+}
+
+// `was` is the length that an end has without --fringe-in-waste.
+spec fn is_shortened(cloth: Cloth, figures: Figures, was: Ratio, end_length: Ratio) -> Bool {
+  outer = outer_length(cloth, figures.fringe)
+  if exact(cloth.waste).is_at_least(outer) {
+    end_length.equals(was.minus(outer))
+  } else {
+    end_length.equals(figures.length())
   }
 }
 
@@ -231,12 +288,7 @@ pub proof fn row_says_what_each_side_needs(cloth: Cloth, unit: Unit, front: Frac
   every_part_fits(cloth, unit)
   report_has_the_plan(cloth, unit)
   if length_in(beside(printed, 6, "Length of an end"), unit) is some(end_length) {
-    end_holds_either_sides_waste(
-      cloth,
-      figures_of(plan_for(cloth).layout),
-      exact(front),
-      end_length,
-    )
+    end_holds_any_split(cloth, figures_of(plan_for(cloth).layout), exact(front), end_length)
   }
 }
 
@@ -261,80 +313,4 @@ spec fn warp_needed(figures: Figures, front: Ratio, back: Ratio) -> Ratio {
 
 spec fn excess(waste: Ratio, bare: Ratio) -> Ratio {
   if waste.is_at_least(bare) { waste.minus(bare) } else { whole(0) }
-}
-
-// The printed weft picks are those of every piece, hem and sample that's listed, and the printed
-// weft yarn takes each of them across all of the printed ends.
-pub proof fn weft_takes_every_part(cloth: Cloth, unit: Unit) {
-  spec printed = rows(cloth, plan_for(cloth), unit)
-  spec scale = yard_or_meter(unit)
-  spec sett = exact(cloth.sett.value)
-  claim figures_in(printed, unit) is some(figures)
-    and count_in(beside(printed, 7, "Weft picks")) == figures.picks()
-    and count_in(beside(printed, 0, "Warp ends")) is some(ends)
-    and yarn_in(without_balanced_remark(beside(printed, 2, "Weft yarn")), unit) is some(yarn)
-    and yarn.times(scale).is_at_least(whole(ends).over(sett).times(whole(figures.picks())))
-
-  report_has_the_plan(cloth, unit)
-  weft_lasts(cloth, unit)
-}
-
-// --fringe-in-waste changes nothing in the report but the warp yarn, the length of an end and the
-// remark on the fringe's row, which says which fringes come out of the waste.
-pub proof fn fringe_in_waste_changes_nothing_else(cloth: Cloth, unit: Unit) {
-  spec changed = with_fringe_in_waste(cloth)
-
-  require not cloth.fringe_in_waste
-
-  claim if rows(cloth, plan_for(cloth), unit) returns before
-      and rows(changed, plan_for(changed), unit) returns printed {
-    same_but_for_the_warp(before, printed)
-      and figures_in(printed, unit) is some(figures)
-      and figures.from_waste == from_waste_for(changed, figures.fringe)
-      and only_fringe_gains(before[9..], printed[9..], waste_remark(figures.from_waste))
-  }
-
-  report_has_the_plan(changed, unit)
-  fringe_in_waste_keeps_the_rest_of_the_plan(cloth)
-  rows_gain_remark(unit, cloth, plan_for(cloth), plan_for(changed))
-}
-
-// It never makes an end longer. If the waste has room for the fringes that come out of it, an end
-// is shorter by just their printed length. If it hasn't, an end holds the parts and nothing more.
-pub proof fn fringe_in_waste_never_lengthens_an_end(cloth: Cloth, unit: Unit) {
-  spec changed = with_fringe_in_waste(cloth)
-  spec before = rows(cloth, plan_for(cloth), unit)
-  spec printed = rows(changed, plan_for(changed), unit)
-
-  require not cloth.fringe_in_waste
-
-  claim length_in(beside(before, 6, "Length of an end"), unit) is some(was)
-    and length_in(beside(printed, 6, "Length of an end"), unit) is some(end_length)
-    and figures_in(printed, unit) is some(figures)
-    and was.is_at_least(end_length)
-    and is_shortened(changed, figures, was, end_length)
-
-  report_has_the_plan(cloth, unit)
-  report_has_the_plan(changed, unit)
-  plan_shortens_the_end(cloth)
-  if length_in(beside(before, 6, "Length of an end"), unit) is some(was)
-      and length_in(beside(printed, 6, "Length of an end"), unit) is some(end_length) {
-    printed_ends_agree(
-      changed,
-      figures_of(plan_for(changed).layout),
-      exact(plan_for(cloth).warp.end_length),
-      exact(plan_for(changed).warp.end_length),
-      was,
-      end_length,
-    )
-  }
-}
-
-spec fn is_shortened(cloth: Cloth, figures: Figures, was: Ratio, end_length: Ratio) -> Bool {
-  outer = outer_length(cloth, figures.fringe)
-  if exact(cloth.waste).is_at_least(outer) {
-    end_length.equals(was.minus(outer))
-  } else {
-    end_length.equals(figures.length())
-  }
 }
