@@ -3,10 +3,10 @@
 import server/scenarios { CommandResult, run_command }
 import ./model { Request, written_groups }
 
-// The four losses differ, so that mixing up the warp's and the weft's would show.
-const scarf: List<Text> = [
+// Every required option but --length, as in README.md's first example. The four losses differ, so
+// that mixing up the warp's and the weft's would show.
+const usual_options: List<Text> = [
   "--width 20",
-  "--length 60",
   "--sett 12",
   "--repeat 8",
   "--waste 24",
@@ -18,11 +18,15 @@ const scarf: List<Text> = [
 
 fn with_tool(scene: fn()) { scenarios.run(main, autostart: false, scene) }
 
-// An option in `changes` replaces the scarf's own, by coming after it. A --length takes its place.
+// `options` has to give --length. Any other option in it replaces the usual one, by coming after.
+fn run_with(options: Str) -> CommandResult { run_command("{usual_options.join(" ")} {options}") }
+
+// README.md's plain cloth of 20 by 60.
+fn run_plain(changes: Str = "") -> CommandResult { run_with("--length 60 {changes}") }
+
+// README.md's scarf of 10 by 70, with fringes of 6.
 fn run_scarf(changes: Str = "") -> CommandResult {
-  kept =
-    scarf.filter(option => not (option.starts_with("--length") and changes.contains("--length")))
-  run_command("{kept.join(" ")} {changes}")
+  run_with("--width 10 --length 70 --sett 15 --picks 14 --fringe 6 {changes}")
 }
 
 fn refusal(message: Str) -> CommandResult {
@@ -43,7 +47,7 @@ test "a balanced weave, in inches" with scenarios {
     Piece 1           72.5 in (870 picks)
 
     """
-  with_tool(() => { expect run_scarf() == CommandResult { stdout } })
+  with_tool(() => { expect run_plain() == CommandResult { stdout } })
 }
 
 test "a weft with its own density, in centimeters, with one repeat and no waste" with scenarios {
@@ -61,7 +65,7 @@ test "a weft with its own density, in centimeters, with one repeat and no waste"
 
     """
   with_tool(() => {
-    expect run_scarf("--unit cm --picks '4 1/2' --repeat 300 --waste 0") == CommandResult { stdout }
+    expect run_plain("--unit cm --picks '4 1/2' --repeat 300 --waste 0") == CommandResult { stdout }
   })
 }
 
@@ -79,7 +83,7 @@ test "without --picks, a rug's weft total says that it's a guess" with scenarios
     Piece 1           72.5 in (290 picks)
 
     """
-  with_tool(() => { expect run_scarf("--sett 4") == CommandResult { stdout } })
+  with_tool(() => { expect run_plain("--sett 4") == CommandResult { stdout } })
 }
 
 test "with --picks, the rug's weft total has no remark" with scenarios {
@@ -97,7 +101,7 @@ test "with --picks, the rug's weft total has no remark" with scenarios {
 
     """
   with_tool(() => {
-    expect run_scarf("--sett 4 --picks 30") == CommandResult { stdout }
+    expect run_plain("--sett 4 --picks 30") == CommandResult { stdout }
   })
 }
 
@@ -116,7 +120,7 @@ test "a guess in meters says so too" with scenarios {
 
     """
   with_tool(() => {
-    expect run_scarf("--width 50 --length 180 --sett 14/3 --repeat 4 --waste 60 --unit cm")
+    expect run_with("--width 50 --length 180 --sett 14/3 --repeat 4 --waste 60 --unit cm")
       == CommandResult { stdout }
   })
 }
@@ -135,7 +139,7 @@ test "picks that were given get no remark, even if they equal the sett" with sce
     Piece 1           72.5 in (870 picks)
 
     """
-  with_tool(() => { expect run_scarf("--picks 12") == CommandResult { stdout } })
+  with_tool(() => { expect run_plain("--picks 12") == CommandResult { stdout } })
 }
 
 test "any cloth, however it's written, gets the model's report" (request: Request) with scenarios {
@@ -146,16 +150,16 @@ test "any cloth, however it's written, gets the model's report" (request: Reques
 
 test "a perfect fit gains no repeat, even where no decimal could write it" with scenarios {
   with_tool(() => {
-    expect run_scarf("--width 20.064").stdout.contains("288 (36 repeats")
-    expect run_scarf("--width 20.06400000000000000000001").stdout.contains("296 (37 repeats")
-    expect run_scarf("--width '13 1/3' --weft-take-up 1/3 --weft-shrinkage 0").stdout
+    expect run_plain("--width 20.064").stdout.contains("288 (36 repeats")
+    expect run_plain("--width 20.06400000000000000000001").stdout.contains("296 (37 repeats")
+    expect run_plain("--width '13 1/3' --weft-take-up 1/3 --weft-shrinkage 0").stdout
       .contains("240 (30 repeats")
   })
 }
 
 test "the warp yarn covers every end at the printed length" with scenarios {
   with_tool(() => {
-    printed = run_scarf("--width 50 --sett 48").stdout
+    printed = run_plain("--width 50 --sett 48").stdout
     expect printed.contains("Warp ends         2872 (")
     expect printed.contains("Length of an end  96.48 in")
     expect printed.contains("Warp yarn         7696.96 yd")  // 2872 * 96.48 / 36
@@ -178,7 +182,7 @@ test "beating to the printed picks per inch gives the full length" with scenario
 
     """
   with_tool(() => {
-    expect run_scarf("--length 400 --picks '12 1/8'") == CommandResult { stdout }
+    expect run_with("--length 400 --picks '12 1/8'") == CommandResult { stdout }
   })
 }
 
@@ -186,18 +190,18 @@ test "the picks per unit, or else the sett, are shown just as they were written"
   option = each("--picks", "--sett")
   written = each("12.5", "12.50", "012.500", "25/2", "50/4", "12 1/2", "11 3/2")
   with_tool(() => {
-    expect run_scarf("{option} '{written}'").stdout
+    expect run_plain("{option} '{written}'").stdout
       .ends_with("  906 ({written} per in)\n\nPiece 1           72.48 in (906 picks)\n")
   })
 }
 
 test "a decimal density neither loses a place nor gains a digit" with scenarios {
   with_tool(() => {
-    expect run_scarf("--picks 12.125").stdout
+    expect run_plain("--picks 12.125").stdout
       .ends_with("  879 (12.125 per in)\n\nPiece 1           72.5 in (879 picks)\n")
-    expect run_scarf("--picks .5").stdout
+    expect run_plain("--picks .5").stdout
       .ends_with("  37 (.5 per in)\n\nPiece 1           74 in (37 picks)\n")
-    expect run_scarf("--picks 12.").stdout
+    expect run_plain("--picks 12.").stdout
       .ends_with("  870 (12. per in)\n\nPiece 1           72.5 in (870 picks)\n")
   })
 }
@@ -217,7 +221,7 @@ test "of a density that's given twice, the one that counts is shown" with scenar
 
     """
   with_tool(() => {
-    expect run_scarf("--picks 16 --picks 12.50 --unit inches") == CommandResult { stdout }
+    expect run_plain("--picks 16 --picks 12.50 --unit inches") == CommandResult { stdout }
   })
 }
 
@@ -238,13 +242,13 @@ test "pieces share one waste, and every group has its own row" with scenarios {
 
     """
   with_tool(() => {
-    expect run_scarf("--length 4x28+60+1x59.9") == CommandResult { stdout }
+    expect run_with("--length 4x28+60+1x59.9") == CommandResult { stdout }
   })
 }
 
 test "groups that are alike aren't merged" with scenarios {
   with_tool(() => {
-    expect run_scarf("--length 998x60+2x60").stdout.ends_with("""
+    expect run_with("--length 998x60+2x60").stdout.ends_with("""
       Pieces 1-998      72.5 in (870 picks) each
       Pieces 999-1000   72.5 in (870 picks) each
 
@@ -268,7 +272,7 @@ test "the most pieces, each with two hems" with scenarios {
     Pieces 1-1000     5 in (15 picks) each, plus hems
 
     """
-  with_tool(() => { expect run_scarf(options) == CommandResult { stdout } })
+  with_tool(() => { expect run_with(options) == CommandResult { stdout } })
 }
 
 test "a fringe shrinks, but has no take-up and takes no weft" with scenarios {
@@ -287,7 +291,7 @@ test "a fringe shrinks, but has no take-up and takes no weft" with scenarios {
     Pieces 1-2        72.5 in (870 picks) each
 
     """
-  with_tool(() => { expect run_scarf(options) == CommandResult { stdout } })
+  with_tool(() => { expect run_with(options) == CommandResult { stdout } })
 }
 
 test "parts that fit perfectly gain no pick and no hundredth" with scenarios {
@@ -308,7 +312,7 @@ test "parts that fit perfectly gain no pick and no hundredth" with scenarios {
     Pieces 1-10       10 in (100 picks) each, plus hems
 
     """
-  with_tool(() => { expect run_scarf(options) == CommandResult { stdout } })
+  with_tool(() => { expect run_with(options) == CommandResult { stdout } })
 }
 
 test "hemmed towels and a runner, with a sample that neither loss applies to" with scenarios {
@@ -329,7 +333,7 @@ test "hemmed towels and a runner, with a sample that neither loss applies to" wi
     Piece 5           72.5 in (1740 picks), plus hems
 
     """
-  with_tool(() => { expect run_scarf(options) == CommandResult { stdout } })
+  with_tool(() => { expect run_with(options) == CommandResult { stdout } })
 }
 
 test "every kind of part, in centimeters, with a waste that isn't in hundredths" with scenarios {
@@ -353,17 +357,15 @@ test "every kind of part, in centimeters, with a waste that isn't in hundredths"
     Piece 5           54.37 cm (299 picks), plus hems
 
     """
-  with_tool(() => { expect run_scarf(options) == CommandResult { stdout } })
+  with_tool(() => { expect run_with(options) == CommandResult { stdout } })
 }
 
 test "a hem, a fringe or a sample of 0 is none, and the last one counts" with scenarios {
   zero = each("0", "0.00", "0/5", "'0 0/5'")
   options =
     "--length 1x60 --hem 2 --fringe 2 --sample 2 --hem {zero} --fringe {zero} --sample {zero}"
-  with_tool(() => { expect run_scarf(options) == run_scarf() })
+  with_tool(() => { expect run_with(options) == run_plain() })
 }
-
-const fringed = "--width 10 --length 70 --sett 15 --picks 14 --fringe 6"
 
 test "a scarf's fringes are wound on top of the waste by default" with scenarios {
   stdout = """
@@ -380,11 +382,10 @@ test "a scarf's fringes are wound on top of the waste by default" with scenarios
     Piece 1           84.58 in (1184 picks)
 
     """
-  with_tool(() => { expect run_scarf(fringed) == CommandResult { stdout } })
+  with_tool(() => { expect run_scarf() == CommandResult { stdout } })
 }
 
 test "with --fringe-in-waste, both of them come out of it" with scenarios {
-  options = "{fringed} --fringe-in-waste"
   stdout = """
     Warp ends         184 (23 repeats of 8)
     Warp yarn         554.97 yd
@@ -399,7 +400,9 @@ test "with --fringe-in-waste, both of them come out of it" with scenarios {
     Piece 1           84.58 in (1184 picks)
 
     """
-  with_tool(() => { expect run_scarf(options) == CommandResult { stdout } })
+  with_tool(() => {
+    expect run_scarf("--fringe-in-waste") == CommandResult { stdout }
+  })
 }
 
 test "fringes between pieces still count, a sample of 0 is none, and twice is as once"
@@ -421,7 +424,7 @@ test "fringes between pieces still count, a sample of 0 is none, and twice is as
     Piece 3           60.43 in (846 picks)
 
     """
-  with_tool(() => { expect run_scarf(options) == CommandResult { stdout } })
+  with_tool(() => { expect run_with(options) == CommandResult { stdout } })
 }
 
 test "after a sample, only the last fringe comes out of the waste" with scenarios {
@@ -444,7 +447,7 @@ test "after a sample, only the last fringe comes out of the waste" with scenario
     Piece 5           72.5 in (1740 picks), plus hems
 
     """
-  with_tool(() => { expect run_scarf(options) == CommandResult { stdout } })
+  with_tool(() => { expect run_with(options) == CommandResult { stdout } })
 }
 
 test "fringes come out of a waste that isn't in hundredths, in centimeters" with scenarios {
@@ -464,12 +467,12 @@ test "fringes come out of a waste that isn't in hundredths, in centimeters" with
     Piece 1           217.5 cm (1305 picks)
 
     """
-  with_tool(() => { expect run_scarf(options) == CommandResult { stdout } })
+  with_tool(() => { expect run_with(options) == CommandResult { stdout } })
 }
 
 test "a front waste of 4 lacks 2.53 for its fringe, and adding that lengthens the end"
     with scenarios {
-  options = "{fringed} --fringe-in-waste --waste 26.53"
+  options = "--fringe-in-waste --waste 26.53"
   stdout = """
     Warp ends         184 (23 repeats of 8)
     Warp yarn         567.9 yd
@@ -488,7 +491,7 @@ test "a front waste of 4 lacks 2.53 for its fringe, and adding that lengthens th
 }
 
 test "after a sample, only the back has to hold a fringe" with scenarios {
-  options = "{fringed} --fringe-in-waste --waste 10 --sample 4"
+  options = "--fringe-in-waste --waste 10 --sample 4"
   stdout = """
     Warp ends         184 (23 repeats of 8)
     Warp yarn         537.23 yd
@@ -514,7 +517,7 @@ test "the help says what to do if a side's waste can't hold its fringe" with sce
 }
 
 test "with no fringe, --fringe-in-waste changes nothing" with scenarios {
-  with_tool(() => { expect run_scarf("--fringe-in-waste") == run_scarf() })
+  with_tool(() => { expect run_plain("--fringe-in-waste") == run_plain() })
 }
 
 test "nor does it with a fringe of 0" with scenarios {
@@ -533,7 +536,7 @@ test "nor does it with a fringe of 0" with scenarios {
     Piece 1           72.5 in (870 picks)
 
     """
-  with_tool(() => { expect run_scarf(options) == CommandResult { stdout } })
+  with_tool(() => { expect run_plain(options) == CommandResult { stdout } })
 }
 
 test "fringes that use up the waste keep their full length, and the row says so" with scenarios {
@@ -556,7 +559,7 @@ test "fringes that use up the waste keep their full length, and the row says so"
     ("--fringe 92", "284.58", both_use_it_up),
   )
   with_tool(() => {
-    printed = run_scarf("{fringed} --fringe-in-waste {changes}").stdout
+    printed = run_scarf("--fringe-in-waste {changes}").stdout
     expect printed.contains("Length of an end  {end_length} in\n")
     expect printed.contains(" in ({remark})\n")
   })
@@ -583,7 +586,7 @@ test "the whole report, for fringes that use up the waste or only just don't" wi
 
     """
   with_tool(() => {
-    expect run_scarf("{fringed} --fringe-in-waste {changes}") == CommandResult { stdout }
+    expect run_scarf("--fringe-in-waste {changes}") == CommandResult { stdout }
   })
 }
 
@@ -605,13 +608,13 @@ test "with a sample and no waste, the last fringe leaves nothing for tying on" w
     Pieces 1-2        217.5 cm (1305 picks) each
 
     """
-  with_tool(() => { expect run_scarf(options) == CommandResult { stdout } })
+  with_tool(() => { expect run_with(options) == CommandResult { stdout } })
 }
 
 test "a waste of 0 gets no remark if no fringe comes from it" with scenarios {
   options = each("--fringe 6", "--fringe-in-waste", "--fringe 0 --fringe-in-waste")
   with_tool(() => {
-    printed = run_scarf("--waste 0 {options}").stdout
+    printed = run_plain("--waste 0 {options}").stdout
     expect printed.contains("Piece 1") and not printed.contains("waste")
   })
 }
@@ -626,7 +629,7 @@ test "a second --length is refused, even if it's the same or miswritten" with sc
     "--length 4x --length 60",
     "--length 60 --length 0",
   )
-  with_tool(() => { expect run_scarf(options) == refusal(only_one_length) })
+  with_tool(() => { expect run_with(options) == refusal(only_one_length) })
 }
 
 // One --length, and how many of the other options come before it.
@@ -679,7 +682,7 @@ test "the help says what happens to an option that's given twice" with scenarios
   with_tool(() => {
     expect help().contains("A second --length is refused, so join the pieces with +.")
     expect help().contains("If any other option is given twice, the last one counts.")
-    expect run_scarf("--length 4x28 --length 60 --help") == run_command("--help")
+    expect run_with("--length 4x28 --length 60 --help") == run_command("--help")
   })
 }
 
@@ -699,15 +702,16 @@ test "the help says that selvedge ends are extra" with scenarios {
 
 test "one pick isn't called picks" with scenarios {
   with_tool(() => {
-    expect run_scarf("--length 1/20").stdout.ends_with("\nPiece 1           0.09 in (1 pick)\n")
+    expect run_with("--length 1/20").stdout.ends_with("\nPiece 1           0.09 in (1 pick)\n")
   })
 }
 
 test "a size or a density of 0 is refused" with scenarios {
-  option = each("--width", "--length", "--sett", "--picks")
+  option = each("--width", "--sett", "--picks")
   zero = each("0", "0.00", "0/5", "'0 0/5'")
   with_tool(() => {
-    expect run_scarf("{option} {zero}") == refusal("{option}: has to be more than 0")
+    expect run_plain("{option} {zero}") == refusal("{option}: has to be more than 0")
+    expect run_with("--length {zero}") == refusal("--length: has to be more than 0")
   })
 }
 
@@ -716,7 +720,7 @@ test "a negative number, or one with a unit, is refused" with scenarios {
   value = each("-3", "3ft")
   rule = "has to be a number with no sign or unit, such as 12, 12.5 or '12 1/2'"
   with_tool(() => {
-    expect run_scarf("{option} {value}") == refusal("{option} {rule}")
+    expect run_plain("{option} {value}") == refusal("{option} {rule}")
   })
 }
 
@@ -748,7 +752,7 @@ test "a length that isn't a number or groups, or that has too many pieces, is re
   )
   rule = "has to be a number with no sign or unit, such as 12, 12.5 or '12 1/2'"
   with_tool(() => {
-    expect run_scarf("--length '{value}'")
+    expect run_with("--length '{value}'")
       == refusal("--length {rule}, or up to 1000 pieces, such as 4x28+60")
   })
 }
@@ -756,7 +760,7 @@ test "a length that isn't a number or groups, or that has too many pieces, is re
 test "a piece with no length is refused in any group" with scenarios {
   value = each("4x0", "0+28", "28+2x0/5+60", "4x28+0.0")
   with_tool(() => {
-    expect run_scarf("--length {value}") == refusal("--length: has to be more than 0")
+    expect run_with("--length {value}") == refusal("--length: has to be more than 0")
   })
 }
 
@@ -765,16 +769,16 @@ test "a loss of everything, or less than nothing, is refused" with scenarios {
   value = each("100%", "10", "-5%")
   rule = "has to be from 0 to less than 100%, written as 10%, 0.1 or 1/10"
   with_tool(() => {
-    expect run_scarf("{option} {value}") == refusal("{option} {rule}")
+    expect run_plain("{option} {value}") == refusal("{option} {rule}")
   })
 }
 
 test "a repeat is a whole number of ends" with scenarios {
   with_tool(() => {
-    expect run_scarf("--repeat 0") == refusal("--repeat: has to be at least 1")
-    expect run_scarf("--repeat 2.5") == refusal("--repeat has to be an integer")
-    expect run_scarf("--repeat -8") == refusal("--repeat: has to be at least 1")
-    expect run_scarf("--repeat 9223372036854775808") == refusal("--repeat is out of range")
+    expect run_plain("--repeat 0") == refusal("--repeat: has to be at least 1")
+    expect run_plain("--repeat 2.5") == refusal("--repeat has to be an integer")
+    expect run_plain("--repeat -8") == refusal("--repeat: has to be at least 1")
+    expect run_plain("--repeat 9223372036854775808") == refusal("--repeat is out of range")
   })
 }
 
@@ -782,20 +786,21 @@ test "--unit in means just what --unit inches does" with scenarios {
   picks = each("", "--picks 12")
   name = each("in", "inches")
   with_tool(() => {
-    expect run_scarf("{picks} --unit {name}") == run_scarf(picks)
+    expect run_plain("{picks} --unit {name}") == run_plain(picks)
   })
 }
 
 test "an unknown unit isn't taken for inches" with scenarios {
   name = each("mm", "yd", "i", "inch", "IN", "in.")
   with_tool(() => {
-    expect run_scarf("--unit {name}") == refusal("--unit has to be one of inches, in, cm")
+    expect run_plain("--unit {name}") == refusal("--unit has to be one of inches, in, cm")
   })
 }
 
 test "a number that's left out isn't guessed at" with scenarios {
-  left_out = scarf[each(0..scarf.size)]
-  arguments = scarf.filter(option => option != left_out).join(" ")
+  required = usual_options + ["--length 60"]
+  left_out = required[each(0..required.size)]
+  arguments = required.filter(option => option != left_out).join(" ")
   with_tool(() => {
     expect run_command(arguments) == refusal("{left_out.cut(' ').0} is needed")
   })
@@ -816,7 +821,7 @@ test "a width that's just over a perfect fit takes another repeat" with scenario
 
     """
   with_tool(() => {
-    expect run_scarf("--width 20.0641") == CommandResult { stdout }
+    expect run_plain("--width 20.0641") == CommandResult { stdout }
   })
 }
 
@@ -856,11 +861,11 @@ test "with no waste, an end is just its pieces and both fringes of each" with sc
     Piece 2           72.5 in (870 picks)
 
     """
-  with_tool(() => { expect run_scarf(options) == CommandResult { stdout } })
+  with_tool(() => { expect run_with(options) == CommandResult { stdout } })
 }
 
 test "after a sample, a waste of exactly one fringe leaves nothing for tying on" with scenarios {
-  options = "{fringed} --fringe-in-waste --waste 6.53 --sample 1"
+  options = "--fringe-in-waste --waste 6.53 --sample 1"
   stdout = """
     Warp ends         184 (23 repeats of 8)
     Warp yarn         504.16 yd
@@ -881,7 +886,7 @@ test "after a sample, a waste of exactly one fringe leaves nothing for tying on"
 
 test "a second --length is reported ahead of an earlier mistake" with scenarios {
   with_tool(() => {
-    expect run_scarf("--sett 0 --length 4x28 --length 60") == refusal(only_one_length)
+    expect run_with("--sett 0 --length 4x28 --length 60") == refusal(only_one_length)
   })
 }
 

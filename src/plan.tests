@@ -11,9 +11,9 @@ fn percents(take_up: Int, shrinkage: Int) -> Losses {
   }
 }
 
-// On the loom, 25 repeats of this are 10 wide, and they finish at exactly 8.1. It takes 75 of warp
-// to finish 57 long.
-fn scarf(width: Positive) -> Cloth {
+// A cloth whose figures come out round. On the loom, 25 repeats of it are 10 wide, and they finish
+// at exactly 8.1. It takes 75 of warp to finish 57 long.
+fn round_cloth(width: Positive) -> Cloth {
   Cloth {
     width,
     pieces: one_piece(ratio(57)),
@@ -31,44 +31,47 @@ fn scarf(width: Positive) -> Cloth {
 }
 
 test "a perfect fit gains no extra repeat" {
-  threaded = threading(scarf(ratio(81, 10)))
+  threaded = threading(round_cloth(ratio(81, 10)))
   expect threaded.repeats == nat(25) and threaded.ends == nat(200)
   expect is_same_number(threaded.loom_width, ratio(10))
   expect is_same_number(threaded.finished_width, ratio(81, 10))
 }
 
 test "the least bit more than a perfect fit takes another repeat" {
-  threaded = threading(scarf(ratio(8_100_000_000_000_000_001, 1_000_000_000_000_000_000)))
+  threaded = threading(round_cloth(ratio(8_100_000_000_000_000_001, 1_000_000_000_000_000_000)))
   expect threaded.ends == nat(208)
   expect is_same_number(threaded.finished_width, ratio(8424, 1000))
 }
 
 test "a cloth narrower than one repeat gets one repeat" {
-  expect threading(scarf(ratio(1, 1000))).ends == nat(8)
+  expect threading(round_cloth(ratio(1, 1000))).ends == nat(8)
 }
 
 test "the waste is added after the losses, once to each end" {
-  warp = plan_for(scarf(ratio(81, 10))).warp
+  warp = plan_for(round_cloth(ratio(81, 10))).warp
   expect is_same_number(warp.end_length, ratio(100))
   expect is_same_number(warp.total, ratio(20_000))
 }
 
 test "an end is rounded up to a hundredth, and the total is made of such ends" {
-  warp = plan_for(Cloth { ..scarf(ratio(81, 10)), pieces: one_piece(ratio(57_001, 1000)) }).warp
+  warp =
+    plan_for(Cloth { ..round_cloth(ratio(81, 10)), pieces: one_piece(ratio(57_001, 1000)) }).warp
   expect is_same_number(warp.end_length, ratio(10_007, 100))  // 1201 picks fill 75.0625.
   expect is_same_number(warp.total, ratio(20_014))
 }
 
 test "the yarn totals follow from the rounded count" {
-  plan = plan_for(scarf(ratio(82, 10)))  // This needs about 202.5 ends, and gets 208.
+  plan = plan_for(round_cloth(ratio(82, 10)))  // This needs about 202.5 ends, and gets 208.
   expect is_same_number(plan.warp.total, ratio(20_800))
   expect plan.weft.picks == nat(1200)
   expect is_same_number(plan.weft.total, ratio(12_480))
 }
 
 test "part of a pick counts as a whole one" {
-  expect plan_for(Cloth { ..scarf(ratio(8)), pieces: one_piece(ratio(57_001, 1000)) }).weft.picks
-    == nat(1201)
+  expect plan_for(Cloth {
+    ..round_cloth(ratio(8)),
+    pieces: one_piece(ratio(57_001, 1000)),
+  }).weft.picks == nat(1201)
 }
 
 type Small = Int where 1 <= it <= 60

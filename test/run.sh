@@ -18,26 +18,27 @@ expect_text() {
   grep -qF -- "$2" "$1" || { echo "expected '$2' in $1, but got: $(cat "$1")"; exit 1; }
 }
 
-# Plans the pieces that --length gives. Any other option that's given here replaces the one below.
-cloth() {
+# The arguments have to give --length. Any other option among them replaces the one below.
+run_with() {
   "$PROGRAM" --width 20 --sett 12 --repeat 8 --waste 24 \
-    --warp-take-up 10% --warp-shrinkage 8% --weft-take-up 5% --weft-shrinkage 10% "$@"
+    --warp-take-up 10% --warp-shrinkage 8% --weft-take-up 5% --weft-shrinkage 12% "$@"
 }
 
-scarf() { cloth --length 60 "$@"; }
+# README.md's plain cloth of 20 by 60.
+run_plain() { run_with --length 60 "$@"; }
 
-expect_exit 0 scarf
+expect_exit 0 run_plain
 expect_text out '288 (36 repeats of 8)'
 expect_text out '772 yd'
 
-expect_exit 2 scarf --sett 0
+expect_exit 2 run_plain --sett 0
 expect_text err 'has to be more than 0'
 
-expect_exit 2 scarf --length=4x28
+expect_exit 2 run_plain --length=4x28
 expect_text err 'join the pieces with +'
 
-scarf_to_full_disk() { scarf > /dev/full; }
-expect_exit 1 scarf_to_full_disk
+run_to_full_disk() { run_plain > /dev/full; }
+expect_exit 1 run_to_full_disk
 expect_text err 'the output is incomplete'
 
 expect_exit 0 "$PROGRAM" --help
@@ -47,19 +48,23 @@ expect_text out 'A scarf of 70'
 expect_text out '(one of inches, in, cm)'
 
 # The program sets no limit on digits, so try arguments of nearly the longest that Linux passes.
+# A width of 20.064 fits perfectly.
 zeros=$(printf '%0100000d' 0)
-expect_exit 0 scarf --width "20.52$zeros" --sett "12.$zeros" --weft-take-up "5.$zeros%"
+expect_exit 0 run_plain --width "20.064$zeros" --sett "12.$zeros" --weft-take-up "5.$zeros%"
 expect_text out '288 (36 repeats of 8)'
-expect_exit 0 scarf --width "20.52${zeros}1" --sett "12.$zeros" --weft-take-up "5.$zeros%"
+expect_exit 0 run_plain --width "20.064${zeros}1" --sett "12.$zeros" --weft-take-up "5.$zeros%"
 expect_text out '296 (37 repeats of 8)'
 
 # The proof that it never crashes leaves out the stack, so make all nine numbers that long. Each is
 # a hair under a round one, which leaves the figures easy to check: 12 picks that fill a hair over 3,
 # and 1 of waste.
 nines=$(printf '%0131000d' 0 | tr 0 9)
-expect_exit 0 cloth --width "8.$nines" --length "0.74$nines" --sett "1.$nines" --picks "3.$nines" \
-  --waste "0.$nines" --warp-take-up "49.$nines%" --warp-shrinkage "49.$nines%" \
-  --weft-take-up "49.$nines%" --weft-shrinkage "49.$nines%"
+run_longest() {
+  run_with --width "8.$nines" --sett "1.$nines" --picks "3.$nines" --waste "0.$nines" \
+    --warp-take-up "49.$nines%" --warp-shrinkage "49.$nines%" \
+    --weft-take-up "49.$nines%" --weft-shrinkage "49.$nines%" "$@"
+}
+expect_exit 0 run_longest --length "0.74$nines"
 expect_text out 'Warp ends         72 (9 repeats of 8)'
 expect_text out 'Warp yarn         8.02 yd'
 expect_text out 'Weft yarn         12.01 yd'
@@ -70,19 +75,16 @@ expect_text out 'Weft yarn         12.01 yd'
 # takes 12 picks and 3.01, a hem 4 picks and 1.01, a fringe 1, and the sample 8 picks and 2.01.
 pieces=0.74$(printf '%0120d' 0 | tr 0 9)
 pieces=$(yes "$pieces" | head -n 1000 | paste -s -d + -)
-largest() {
-  cloth --width "8.$nines" --length "$pieces" --sett "1.$nines" --picks "3.$nines" \
-    --waste "0.$nines" --warp-take-up "49.$nines%" --warp-shrinkage "49.$nines%" \
-    --weft-take-up "49.$nines%" --weft-shrinkage "49.$nines%" \
-    --hem "0.24$nines" --fringe "0.49$nines" --sample "1.$nines" "$@"
+run_largest() {
+  run_longest --length "$pieces" --hem "0.24$nines" --fringe "0.49$nines" --sample "1.$nines" "$@"
 }
-expect_exit 0 largest
+expect_exit 0 run_largest
 expect_text out 'Length of an end  7033.01 in'
 expect_text out 'Weft picks        20008 (3.99'
 expect_text out 'Piece 1000        3.01 in (12 picks), plus hems'
-expect_exit 0 largest --fringe-in-waste
+expect_exit 0 run_largest --fringe-in-waste
 expect_text out 'Length of an end  7032.01 in'
 expect_text out 'Each fringe       1 in (last from the waste; leaves nothing for tying on)'
 
-expect_exit 2 cloth --length "1${zeros}x28"
+expect_exit 2 run_with --length "1${zeros}x28"
 expect_text err '--length'
