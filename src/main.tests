@@ -86,7 +86,7 @@ test "without --picks, a rug's weft total says that it's a guess" with scenarios
   with_tool(() => { expect run_plain("--sett 4") == CommandResult { stdout } })
 }
 
-test "with --picks, the rug's weft total has no remark" with scenarios {
+test "with --picks, a rug's weft total has no remark" with scenarios {
   stdout = """
     Warp ends         96 (12 repeats of 8)
     Warp yarn         257.26 yd
@@ -105,7 +105,7 @@ test "with --picks, the rug's weft total has no remark" with scenarios {
   })
 }
 
-test "a guess in meters says so too" with scenarios {
+test "without --picks, a weft total in meters says that it's a guess" with scenarios {
   stdout = """
     Warp ends         280 (70 repeats of 4)
     Warp yarn         777 m
@@ -385,7 +385,7 @@ test "a scarf's fringes are wound on top of the waste by default" with scenarios
   with_tool(() => { expect run_scarf() == CommandResult { stdout } })
 }
 
-test "with --fringe-in-waste, both of them come out of it" with scenarios {
+test "with --fringe-in-waste, both of a scarf's fringes come out of the waste" with scenarios {
   stdout = """
     Warp ends         184 (23 repeats of 8)
     Warp yarn         554.97 yd
@@ -405,7 +405,7 @@ test "with --fringe-in-waste, both of them come out of it" with scenarios {
   })
 }
 
-test "fringes between pieces still count, a sample of 0 is none, and twice is as once"
+test "only the outer fringes come from the waste, even with --sample 0 or the flag given twice"
     with scenarios {
   options = "--fringe-in-waste --width 10 --length 2x70+50 --sett 15 --picks 14 --fringe 6 "
     + "--sample 0 --fringe-in-waste"
@@ -520,7 +520,7 @@ test "with no fringe, --fringe-in-waste changes nothing" with scenarios {
   with_tool(() => { expect run_plain("--fringe-in-waste") == run_plain() })
 }
 
-test "nor does it with a fringe of 0" with scenarios {
+test "with a fringe of 0, --fringe-in-waste takes nothing from the waste" with scenarios {
   options = "--fringe 0 --sample 4 --fringe-in-waste"
   stdout = """
     Warp ends         288 (36 repeats of 8)
@@ -540,36 +540,16 @@ test "nor does it with a fringe of 0" with scenarios {
 }
 
 test "fringes that use up the waste keep their full length, and the row says so" with scenarios {
-  // The piece is 84.58 and a fringe is 6.53, so 97.64 holds them with nothing over.
-  both_use_it_up = "first and last from the waste; leaves nothing for tying on"
-  last_uses_it_up = "last from the waste; leaves nothing for tying on"
-  (changes, end_length, remark) = each(
-    ("--waste 0", "97.64", both_use_it_up),
-    ("--waste 10", "97.64", both_use_it_up),
-    ("--waste 13.059", "97.64", both_use_it_up),
-    ("--waste 13.06", "97.64", both_use_it_up),
-    (
-      "--waste 13.061",
-      "97.65",
-      "first and last from the waste; assumes that much at front and back",
-    ),
-    ("--sample 1 --waste 6", "98.64", last_uses_it_up),
-    ("--sample 1 --waste 6.53", "98.64", last_uses_it_up),
-    ("--sample 1 --waste 6.54", "98.65", "last from the waste; assumes that much at the back"),
-    ("--fringe 92", "284.58", both_use_it_up),
-  )
-  with_tool(() => {
-    printed = run_scarf("--fringe-in-waste {changes}").stdout
-    expect printed.contains("Length of an end  {end_length} in\n")
-    expect printed.contains(" in ({remark})\n")
-  })
-}
-
-test "the whole report, for fringes that use up the waste or only just don't" with scenarios {
-  (changes, yarn, end_length, fringe, warning) = each(
-    ("--fringe 12", "565.7", "110.68", "13.05", "leaves nothing for tying on"),
-    ("--waste 13.06", "499.05", "97.64", "6.53", "leaves nothing for tying on"),
+  // The piece is 84.58 and a fringe of 6 is 6.53, so 97.64 holds them with nothing over.
+  used_up = "leaves nothing for tying on"
+  (changes, yarn, end_length, fringe, remark) = each(
+    ("--waste 0", "499.05", "97.64", "6.53", used_up),
+    ("--waste 10", "499.05", "97.64", "6.53", used_up),
+    ("--waste 13.059", "499.05", "97.64", "6.53", used_up),
+    ("--waste 13.06", "499.05", "97.64", "6.53", used_up),
     ("--waste 13.061", "499.1", "97.65", "6.53", "assumes that much at front and back"),
+    ("--fringe 12", "565.7", "110.68", "13.05", used_up),
+    ("--fringe 92", "1454.52", "284.58", "100", used_up),
   )
   stdout = """
     Warp ends         184 (23 repeats of 8)
@@ -581,7 +561,7 @@ test "the whole report, for fringes that use up the waste or only just don't" wi
     Length of an end  {end_length} in
     Weft picks        1184 (14 per in)
 
-    Each fringe       {fringe} in (first and last from the waste; {warning})
+    Each fringe       {fringe} in (first and last from the waste; {remark})
     Piece 1           84.58 in (1184 picks)
 
     """
@@ -659,7 +639,7 @@ test "no piece on the command line is left out of a report" (
   with_tool(() => { expect run_command(options.join(" ")) == expected })
 }
 
-test "of any other option that's given twice, the last one counts" (request: Request)
+test "of any option but --length that's given twice, the last one counts" (request: Request)
     with scenarios {
   // Each option that the request gives comes first with another value.
   earlier = request.arguments().words().filter_map(word => match word {
@@ -864,20 +844,25 @@ test "with no waste, an end is just its pieces and both fringes of each" with sc
   with_tool(() => { expect run_with(options) == CommandResult { stdout } })
 }
 
-test "after a sample, a waste of exactly one fringe leaves nothing for tying on" with scenarios {
-  options = "--fringe-in-waste --waste 6.53 --sample 1"
+test "after a sample, a waste of one fringe or less leaves nothing for tying on" with scenarios {
+  (waste, yarn, end_length, remark) = each(
+    ("6", "504.16", "98.64", "leaves nothing for tying on"),
+    ("6.53", "504.16", "98.64", "leaves nothing for tying on"),
+    ("6.54", "504.22", "98.65", "assumes that much at the back"),
+  )
+  options = "--fringe-in-waste --sample 1 --waste {waste}"
   stdout = """
     Warp ends         184 (23 repeats of 8)
-    Warp yarn         504.16 yd
+    Warp yarn         {yarn} yd
     Weft yarn         408.21 yd
     Finished width    10.26 in
 
     Width on loom     12.27 in
-    Length of an end  98.64 in
+    Length of an end  {end_length} in
     Weft picks        1198 (14 per in)
 
     Sample            1 in (14 picks)
-    Each fringe       6.53 in (last from the waste; leaves nothing for tying on)
+    Each fringe       6.53 in (last from the waste; {remark})
     Piece 1           84.58 in (1184 picks)
 
     """
