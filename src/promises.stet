@@ -16,7 +16,7 @@ import ./ratio {
   Ratio, exact, factor_changes_sides, order_carries, plus_keeps_order, times_keeps_order, whole,
 }
 import ./reading {
-  beat_in, beside, count_in, density_in, figures_in, length_in, only_fringe_gains,
+  after_summary, beat_in, beside, count_in, density_in, figures_in, length_in, only_fringe_gains,
   same_but_for_the_warp, says_balanced, waste_remark, without_balanced_remark, yard_or_meter,
   yarn_in,
 }
@@ -31,7 +31,7 @@ pub proof fn cloth_is_wide_enough(cloth: Cloth, unit: Unit) {
   spec printed = rows(cloth, plan_for(cloth), unit)
   spec repeat = cloth.ends_per_repeat.value()
   spec wanted = exact(cloth.width)
-  claim count_in(beside(printed, 0, "Warp ends")) is some(ends)
+  claim count_in(beside(printed, :warp_ends)) is some(ends)
     and ends % repeat == 0
     and washed_width(cloth, ends).is_at_least(wanted)
     and not washed_width(cloth, ends - repeat).is_at_least(wanted)
@@ -40,7 +40,7 @@ pub proof fn cloth_is_wide_enough(cloth: Cloth, unit: Unit) {
 // The printed picks per unit are those that were asked for, and the printed picks, beaten to that,
 // give the full length.
 pub proof fn cloth_is_long_enough(cloth: Cloth, unit: Unit) {
-  spec cell = beside(rows(cloth, plan_for(cloth), unit), 7, "Weft picks")
+  spec cell = beside(rows(cloth, plan_for(cloth), unit), :weft_picks)
   claim count_in(cell) is some(picks)
     and density_in(cell, unit) is some(density)
     and number_value(density) is some(per_unit)
@@ -99,16 +99,16 @@ spec fn is_long_enough(cloth: Cloth, part: Span, per_unit: Ratio, wanted: Fracti
 // the printed length.
 pub proof fn every_end_can_be_cut(cloth: Cloth, unit: Unit) {
   spec printed = rows(cloth, plan_for(cloth), unit)
-  claim count_in(beside(printed, 0, "Warp ends")) is some(ends)
+  claim count_in(beside(printed, :warp_ends)) is some(ends)
     and ends > 0
-    and length_in(beside(printed, 6, "Length of an end"), unit) is some(end_length)
-    and yarn_in(beside(printed, 1, "Warp yarn"), unit) is some(yarn)
+    and length_in(beside(printed, :end_length), unit) is some(end_length)
+    and yarn_in(beside(printed, :warp_yarn), unit) is some(yarn)
     and yarn.times(yard_or_meter(unit)).is_at_least(end_length.times(whole(ends)))
 
   plan = plan_for(cloth)
   some_ends_are_needed(cloth, plan.threading.ends.value())
-  if length_in(beside(printed, 6, "Length of an end"), unit) is some(cut)
-      and yarn_in(beside(printed, 1, "Warp yarn"), unit) is some(yarn) {
+  if length_in(beside(printed, :end_length), unit) is some(cut)
+      and yarn_in(beside(printed, :warp_yarn), unit) is some(yarn) {
     cuts_fit(plan.threading.ends.value(), plan.warp, cut, yarn, yard_or_meter(unit))
   }
 }
@@ -117,12 +117,12 @@ pub proof fn every_end_can_be_cut(cloth: Cloth, unit: Unit) {
 // shorter than the finished cloth and the waste together.
 pub proof fn ends_are_long_enough(cloth: Cloth, unit: Unit) {
   spec printed = rows(cloth, plan_for(cloth), unit)
-  claim length_in(beside(printed, 6, "Length of an end"), unit) is some(end_length)
+  claim length_in(beside(printed, :end_length), unit) is some(end_length)
     and length_from_end(cloth, end_length).is_at_least(length_wanted(cloth))
     and end_length.minus(exact(cloth.waste)).is_at_least(length_wanted(cloth))
 
   plan_gives_it_all(cloth)
-  if length_in(beside(printed, 6, "Length of an end"), unit) is some(end_length) {
+  if length_in(beside(printed, :end_length), unit) is some(end_length) {
     longer_end_gives_the_length(cloth, end_length, exact(plan_for(cloth).warp.end_length))
     losses_never_add(cloth.warp, end_length.minus(exact(cloth.waste)), length_wanted(cloth))
   }
@@ -136,7 +136,7 @@ pub proof fn every_part_fits(cloth: Cloth, unit: Unit) {
   spec waste = exact(cloth.waste)
   claim figures_in(printed, unit) is some(figures)
     and beat_in(printed, unit) is some(per_unit)
-    and length_in(beside(printed, 6, "Length of an end"), unit) is some(end_length)
+    and length_in(beside(printed, :end_length), unit) is some(end_length)
     and end_length.is_at_least(figures.length())
     and end_length.is_at_least(figures.length_by_picks(per_unit))
     and end_length.is_at_least(figures.length_beside_waste().plus(waste))
@@ -145,7 +145,7 @@ pub proof fn every_part_fits(cloth: Cloth, unit: Unit) {
 
   report_has_the_plan(cloth, unit)
   if beat_in(printed, unit) is some(per_unit)
-      and length_in(beside(printed, 6, "Length of an end"), unit) is some(end_length) {
+      and length_in(beside(printed, :end_length), unit) is some(end_length) {
     plan = plan_for(cloth)
     printed_end_holds_every_part(
       cloth,
@@ -165,10 +165,10 @@ pub proof fn weft_lasts(cloth: Cloth, unit: Unit) {
   spec printed = rows(cloth, plan_for(cloth), unit)
   spec scale = yard_or_meter(unit)
   spec sett = exact(cloth.sett.value)
-  spec total = without_balanced_remark(beside(printed, 2, "Weft yarn"))
+  spec total = without_balanced_remark(beside(printed, :weft_yarn))
   claim figures_in(printed, unit) is some(figures)
-    and count_in(beside(printed, 7, "Weft picks")) == figures.picks()
-    and count_in(beside(printed, 0, "Warp ends")) is some(ends)
+    and count_in(beside(printed, :weft_picks)) == figures.picks()
+    and count_in(beside(printed, :warp_ends)) is some(ends)
     and yarn_in(total, unit) is some(yarn)
     and yarn.times(scale).is_at_least(whole(ends).over(sett).times(whole(figures.picks())))
 
@@ -181,7 +181,7 @@ pub proof fn weft_lasts(cloth: Cloth, unit: Unit) {
 // The weft total says that it assumes a balanced weave when, and only when, no picks were given.
 pub proof fn guessed_weft_says_so(cloth: Cloth, unit: Unit) {
   spec printed = rows(cloth, plan_for(cloth), unit)
-  claim says_balanced(beside(printed, 2, "Weft yarn")) == (cloth.given_picks is none)
+  claim says_balanced(beside(printed, :weft_yarn)) == (cloth.given_picks is none)
 }
 
 // ---- Fringes from the waste ----
@@ -198,7 +198,11 @@ pub proof fn fringe_in_waste_changes_nothing_else(cloth: Cloth, unit: Unit) {
     same_but_for_the_warp(before, printed)
       and figures_in(printed, unit) is some(figures)
       and figures.from_waste == from_waste_for(changed, figures.fringe)
-      and only_fringe_gains(before[9..], printed[9..], waste_remark(figures.from_waste))
+      and only_fringe_gains(
+        after_summary(before),
+        after_summary(printed),
+        waste_remark(figures.from_waste),
+      )
   }
 
   report_has_the_plan(changed, unit)
@@ -216,8 +220,8 @@ pub proof fn fringe_in_waste_never_lengthens_an_end(cloth: Cloth, unit: Unit) {
 
   require not cloth.fringe_in_waste
 
-  claim length_in(beside(before, 6, "Length of an end"), unit) is some(was)
-    and length_in(beside(printed, 6, "Length of an end"), unit) is some(end_length)
+  claim length_in(beside(before, :end_length), unit) is some(was)
+    and length_in(beside(printed, :end_length), unit) is some(end_length)
     and figures_in(printed, unit) is some(figures)
     and was.is_at_least(end_length)
     and is_shortened(changed, figures, was, end_length)
@@ -225,8 +229,8 @@ pub proof fn fringe_in_waste_never_lengthens_an_end(cloth: Cloth, unit: Unit) {
   report_has_the_plan(cloth, unit)
   report_has_the_plan(changed, unit)
   plan_shortens_the_end(cloth)
-  if length_in(beside(before, 6, "Length of an end"), unit) is some(was)
-      and length_in(beside(printed, 6, "Length of an end"), unit) is some(end_length) {
+  if length_in(beside(before, :end_length), unit) is some(was)
+      and length_in(beside(printed, :end_length), unit) is some(end_length) {
     printed_ends_agree(
       changed,
       figures_of(plan_for(changed).layout),
@@ -254,14 +258,14 @@ pub proof fn bare_end_says_so(cloth: Cloth, unit: Unit) {
   spec printed = rows(cloth, plan_for(cloth), unit)
   spec takes_a_fringe = cloth.fringe_in_waste and exact(cloth.fringe).top > 0
   claim figures_in(printed, unit) is some(figures)
-    and length_in(beside(printed, 6, "Length of an end"), unit) is some(end_length)
+    and length_in(beside(printed, :end_length), unit) is some(end_length)
     and (figures.from_waste is :all_of_it(_))
       == (takes_a_fringe and end_length.equals(figures.length()))
 
   plan = plan_for(cloth)
   report_has_the_plan(cloth, unit)
   only_no_fringe_is_empty(cloth, span_of(plan.layout.fringe))
-  if length_in(beside(printed, 6, "Length of an end"), unit) is some(end_length) {
+  if length_in(beside(printed, :end_length), unit) is some(end_length) {
     same_end_is_as_bare(
       exact(plan.warp.end_length),
       end_length,
@@ -280,14 +284,14 @@ pub proof fn row_says_what_each_side_needs(cloth: Cloth, unit: Unit, front: Frac
   require back.top >= 0
 
   claim figures_in(printed, unit) is some(figures)
-    and length_in(beside(printed, 6, "Length of an end"), unit) is some(end_length)
+    and length_in(beside(printed, :end_length), unit) is some(end_length)
     and if has_what_the_row_assumes(figures, exact(front), back) {
       end_length.is_at_least(warp_needed(figures, exact(front), back))
     }
 
   every_part_fits(cloth, unit)
   report_has_the_plan(cloth, unit)
-  if length_in(beside(printed, 6, "Length of an end"), unit) is some(end_length) {
+  if length_in(beside(printed, :end_length), unit) is some(end_length) {
     end_holds_any_split(cloth, figures_of(plan_for(cloth).layout), exact(front), end_length)
   }
 }

@@ -6,9 +6,30 @@ import ./plan { FromWaste }
 import ./ratio { Ratio, whole }
 import ./report { Unit }
 
-// The text beside a label, or nothing if that row doesn't have that label.
-pub spec fn beside(rows: [List<Text>], at: Int, label: [u8]) -> [u8] {
-  if rows.get(at) is some([first, second]) and first == label { second } else { [] }
+// The rows that every report begins with, in order. The claims find them only through this table,
+// so a row that's added to `summary_rows` just needs a line here.
+pub table SummaryRow | label: Str {
+  warp_ends          | "Warp ends"
+  warp_yarn          | "Warp yarn"
+  weft_yarn          | "Weft yarn"
+  finished_width     | "Finished width"
+  first_blank        | ""
+  loom_width         | "Width on loom"
+  end_length         | "Length of an end"
+  weft_picks         | "Weft picks"
+  second_blank       | ""
+}
+
+pub spec fn has_summary(rows: [List<Text>]) -> Bool { rows.size >= SummaryRow.all.size }
+
+// The rows that say what to weave.
+pub spec fn after_summary(rows: [List<Text>]) -> [List<Text>] {
+  if has_summary(rows) { rows[SummaryRow.all.size..] } else { [] }
+}
+
+// The text beside a row's label, or nothing if that label isn't in its place.
+pub spec fn beside(rows: [List<Text>], row: SummaryRow) -> [u8] {
+  if rows.get(Int(row)) is some([label, cell]) and label == row.label { cell } else { [] }
 }
 
 // The 288 of "288 (36 repeats of 8)".
@@ -27,7 +48,7 @@ pub spec fn density_in(cell: [u8], unit: Unit) -> [u8]? {
 pub spec fn beat_in(rows: [List<Text>], unit: Unit) -> Ratio? {
   claim if result is some(per_unit) { per_unit.top > 0 }
 
-  per_unit = try number_value(try density_in(beside(rows, 7, "Weft picks"), unit))
+  per_unit = try number_value(try density_in(beside(rows, :weft_picks), unit))
   if per_unit.top > 0 { per_unit } else { none }
 }
 
@@ -77,9 +98,9 @@ pub spec fn is_rounded_up(figure: Ratio?, amount: Ratio) -> Bool {
     and (amount.bottom != 100 or shown.equals(amount))
 }
 
-// What to weave, from the rows that follow the second blank line.
+// What a whole report says to weave.
 pub spec fn figures_in(rows: [List<Text>], unit: Unit) -> Figures? {
-  if rows.size < 9 { none } else { loom_figures_in(rows[9..], unit) }
+  if has_summary(rows) { loom_figures_in(after_summary(rows), unit) } else { none }
 }
 
 // Every row has to be read. A sample, a fringe or a hem that has no row is taken to be none.
@@ -173,11 +194,11 @@ pub spec fn unwoven_in(cell: [u8], unit: Unit) -> Span? {
   if span.length().equals(length) { span } else { none }
 }
 
-// The first nine rows of two reports are the same, but for the warp yarn and the length of an end.
+// The summaries of two reports are the same, but for the warp yarn and the length of an end.
 pub spec fn same_but_for_the_warp(before: [List<Text>], printed: [List<Text>]) -> Bool {
-  before.size >= 9
-    and printed.size >= 9
-    and every at in 0..9 { at == 1 or at == 6 or printed[at] == before[at] }
+  has_summary(before) and has_summary(printed) and every row: SummaryRow {
+    row is :warp_yarn | :end_length or printed[Int(row)] == before[Int(row)]
+  }
 }
 
 // The rows are the same as before, except that the fringe's, if it has one, ends with this remark.

@@ -9,9 +9,10 @@ import ./pieces { PieceCount }
 import ./plan { Cloth, FromWaste, Layout, Plan, Stretch, have_same_parts, with_fringe_in_waste }
 import ./ratio { Ratio, exact }
 import ./reading {
-  from_waste_in, only_fringe_gains, same_but_for_the_warp, waste_remark, batches_in, figures_in,
-  fringe_in, loom_figures_in, pieces_named, unwoven_in, woven_in, beside, count_in, density_in,
-  is_rounded_up, length_in, says_balanced, without_balanced_remark, yard_or_meter, yarn_in,
+  after_summary, has_summary, from_waste_in, only_fringe_gains, same_but_for_the_warp, waste_remark,
+  batches_in, figures_in, fringe_in, loom_figures_in, pieces_named, unwoven_in, woven_in, beside,
+  count_in, density_in, is_rounded_up, length_in, says_balanced, without_balanced_remark,
+  yard_or_meter, yarn_in,
 }
 
 part proofs/report
@@ -36,23 +37,23 @@ pub fn report(cloth: Cloth, plan: Plan, unit: Unit) -> Text {
 }
 
 pub fn rows(cloth: Cloth, plan: Plan, unit: Unit) -> List<List<Text>> {
-  spec weft_cell = beside(result, 2, "Weft yarn")
+  spec weft_cell = beside(result, :weft_yarn)
 
   // Each label has its own figure beside it, in the unit that it names.
-  claim result.size >= 9
-  claim count_in(beside(result, 0, "Warp ends")) == plan.threading.ends.value()
-  claim shows_yarn(beside(result, 1, "Warp yarn"), plan.warp.total, unit)
+  claim has_summary(result)
+  claim count_in(beside(result, :warp_ends)) == plan.threading.ends.value()
+  claim shows_yarn(beside(result, :warp_yarn), plan.warp.total, unit)
   claim shows_yarn(without_balanced_remark(weft_cell), plan.weft.total, unit)
-  claim shows_length(beside(result, 3, "Finished width"), plan.threading.finished_width, unit)
-  claim shows_length(beside(result, 5, "Width on loom"), plan.threading.loom_width, unit)
-  claim shows_length(beside(result, 6, "Length of an end"), plan.warp.end_length, unit)
-  claim count_in(beside(result, 7, "Weft picks")) == plan.weft.picks.value()
+  claim shows_length(beside(result, :finished_width), plan.threading.finished_width, unit)
+  claim shows_length(beside(result, :loom_width), plan.threading.loom_width, unit)
+  claim shows_length(beside(result, :end_length), plan.warp.end_length, unit)
+  claim count_in(beside(result, :weft_picks)) == plan.weft.picks.value()
 
   // The weft total is a guess just when no picks were given.
   claim says_balanced(weft_cell) == (cloth.given_picks is none)
 
   // The picks per unit, or else the sett, are just as the weaver wrote them.
-  claim density_in(beside(result, 7, "Weft picks"), unit)
+  claim density_in(beside(result, :weft_picks), unit)
     == some((cloth.given_picks else cloth.sett).spelling.bytes)
 
   // The last rows give every part's length and picks, how many pieces each row is for, and what the
@@ -66,6 +67,7 @@ pub fn rows(cloth: Cloth, plan: Plan, unit: Unit) -> List<List<Text>> {
   summary_rows(cloth, plan, unit) + unit.loom_rows(plan.layout)
 }
 
+// For the claims, `reading.SummaryRow` lists these rows in the same order.
 fn summary_rows(cloth: Cloth, plan: Plan, unit: Unit) -> List<List<Text>> {
   threading = plan.threading
   repeats = if threading.repeats == Nat.from_u64(1) { "repeat" } else { "repeats" }

@@ -68,7 +68,7 @@ expect_exit 0 run_longest --length "0.74$nines"
 expect_text out 'Warp ends         72 (9 repeats of 8)'
 expect_text out 'Warp yarn         8.02 yd'
 expect_text out 'Weft yarn         12.01 yd'
-[ "$(sed -n 8p out)" = "Weft picks        12 (3.$nines per in)" ] ||
+[ "$(grep '^Weft picks' out)" = "Weft picks        12 (3.$nines per in)" ] ||
   { echo "the picks per unit aren't shown in full"; exit 1; }
 
 # The most pieces, each in a group of its own, with all twelve numbers as long as they can be. A piece

@@ -15,7 +15,11 @@ pub proof fn rows_gain_remark(unit: Unit, cloth: Cloth, plan: Plan, other: Plan)
   claim if rows(cloth, plan, unit) returns before
       and rows(with_fringe_in_waste(cloth), other, unit) returns printed {
     same_but_for_the_warp(before, printed)
-      and only_fringe_gains(before[9..], printed[9..], waste_remark(other.layout.waste.taken))
+      and only_fringe_gains(
+        after_summary(before),
+        after_summary(printed),
+        waste_remark(other.layout.waste.taken),
+      )
   }
 
   loom_rows_gain_remark(unit, plan.layout, other.layout)
