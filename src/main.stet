@@ -8,6 +8,8 @@ import ./pieces { Pieces }
 import ./plan { Cloth, plan_for }
 import ./report { Unit, report }
 
+// Careful: `cli` prints the next comment, and the one on each field, word for word as --help.
+
 // Works out the warp ends and the yarn for a cloth, from its size after washing.
 // Nothing is added for floating or doubled selvedge ends. Each takes one more length of an end.
 // Write a number as 12, 12.5, 25/2 or '12 1/2', and a loss as 10%, 0.1 or 1/10.
@@ -23,22 +25,36 @@ import ./report { Unit, report }
 // The report ends with what to weave. Those are lengths of warp before take-up, so measure them
 // under full tension. Weaving slack cloth to them runs out of warp.
 data Options {
-  width: Positive,       // the width wanted after washing
-  length: Pieces,        // each piece's length after washing, as 60 or 4x28+60
-  sett: Density,         // ends per inch or cm on the loom
-  repeat: Repeat,        // ends in one pattern repeat
-  waste: Fraction,       // the length of each end that's wasted in tying on
-  warp_take_up: Loss,    // length lost in weaving
-  warp_shrinkage: Loss,  // length then lost in washing
-  weft_take_up: Loss,    // width lost in weaving
-  weft_shrinkage: Loss,  // width then lost in washing
-  picks: Density?,       // weft rows per inch or cm on the loom (default: the sett)
-  hem: Fraction?,        // cloth at each end of every piece, after washing (default: 0)
-  fringe: Fraction?,     // unwoven warp at each end of every piece, after washing (default: 0)
+  // the width wanted after washing
+  width: Positive,
+  // each piece's length after washing, as 60 or 4x28+60
+  length: Pieces,
+  // ends per inch or cm on the loom
+  sett: Density,
+  // ends in one pattern repeat
+  repeat: Repeat,
+  // the length of each end that's wasted in tying on
+  waste: Fraction,
+  // length lost in weaving
+  warp_take_up: Loss,
+  // length then lost in washing
+  warp_shrinkage: Loss,
+  // width lost in weaving
+  weft_take_up: Loss,
+  // width then lost in washing
+  weft_shrinkage: Loss,
+  // weft rows per inch or cm on the loom (default: the sett)
+  picks: Density?,
+  // cloth at each end of every piece, after washing (default: 0)
+  hem: Fraction?,
+  // unwoven warp at each end of every piece, after washing (default: 0)
+  fringe: Fraction?,
   // take the first and last fringe from the waste (after a sample, the last)
   fringe_in_waste: Bool,
-  sample: Fraction?,         // woven once before the first piece, under tension (default: 0)
-  unit: UnitName = :inches,  // the unit of every length, and of the sett
+  // woven once before the first piece, under tension (default: 0)
+  sample: Fraction?,
+  // the unit of every length, and of the sett
+  unit: UnitName = :inches,
 }
 
 type Repeat = Int where it >= 1, "has to be at least 1"
@@ -89,7 +105,7 @@ fn Options.cloth(self) -> Cloth {
 
 // `cli` keeps only the last use of an option, which for --length would lose pieces. It could list
 // them all, but its help would then say that --length can be repeated. So they're counted here.
-fn repeats_length() -> Bool {
+fn has_second_length() -> Bool {
   Env.args().count(word => word == "--length" or word.starts_with("--length=")) > 1
 }
 
@@ -97,17 +113,20 @@ fn repeats_length() -> Bool {
 fn read_options() -> Options {
   // The options are those that `cli` read, and they're refused only by it or for a second --length.
   claim if succeeds { cli.read<Options>(_, _, _, _, _) returned result }
-  claim fails == (cli.read<Options>(_, _, _, _, _) failed or repeats_length returned true)
-  claim if succeeds { repeats_length returned false }
+  claim fails == (cli.read<Options>(_, _, _, _, _) failed or has_second_length returned true)
+  claim if succeeds { has_second_length returned false }
 
-  repeated =
-    cli.invalid("sett", "--length can be given only once: join the pieces with +, as in 4x28+60")
-  options = cli.read<Options>("sett") catch e {
-    fail if repeats_length() { repeated } else { e }
+  if has_second_length() {
+    // `cli` still reads the line, so that --help wins. Any mistake that it finds is dropped, since
+    // the second --length is reported first.
+    _ = cli.read<Options>("sett") catch _ {}
+    fail cli.invalid(
+      "sett",
+      "--length can be given only once: join the pieces with +, as in 4x28+60",
+    )
   }
 
-  if repeats_length() { fail repeated }
-  options
+  cli.read<Options>("sett")
 }
 
 fn main() -> u8 {
