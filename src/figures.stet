@@ -6,7 +6,7 @@ import ./plan {
   Cloth, FromWaste, Layout, OuterFringes, Stretch, length_from_picks, length_of_groups,
   length_wanted, with_fringe_in_waste,
 }
-import ./ratio { Ratio, exact, order_carries, plus_keeps_order, times_keeps_order, whole }
+import ./ratio { Ratio, exact, times_keeps_order, whole }
 
 part proofs/figures
 

@@ -152,7 +152,7 @@ fn figure(amount: Exact) -> Text {
   "{hundredths / 100}.{Int(hundredths % 100).zero_pad(2)}".without_trailing_zeros()
 }
 
-// Something to weave or to leave bare, as it's measured on the loom.
+// Something to weave or to leave bare, as it's measured under tension.
 data Part { length: Exact, picks: i128 }
 
 // `left` is the share of its length on the loom that the part keeps.

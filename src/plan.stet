@@ -2,8 +2,8 @@
 import big { Nat }
 import ./density { Density }
 import ./figures {
-  figures_of, hundredths_in, picks_in, pieces_in, is_fringe_for, is_sample_for, is_woven_for,
-  span_of, from_waste_for, fringes_in,
+  figures_of, fringes_in, from_waste_for, hundredths_in, is_fringe_for, is_sample_for, is_woven_for,
+  picks_in, pieces_in, span_of,
 }
 import ./fraction { Fraction, Positive }
 import ./loss { Losses }
@@ -14,8 +14,8 @@ part proofs/plan
 
 type Count = Nat where not it.is_zero()
 
-// What the weaver supplies. The sizes are those wanted after washing, but the sample is measured on
-// the loom. A hem, a fringe or a sample of 0 is none.
+// What the weaver supplies. The sizes are those wanted after washing, but the sample is measured
+// under tension, as it's woven. A hem, a fringe or a sample of 0 is none.
 pub data Cloth {
   width: Positive,
   pieces: Pieces,

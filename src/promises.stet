@@ -3,13 +3,13 @@
 // that of every piece and hem together.
 import ./density { Density }
 import ./figures {
-  Figures, Span, figures_of, fringes_in, from_waste_for, outer_length, is_fringe_for, is_woven_for,
-  parts_ignore_fringe_in_waste, span_of, picks_fit, picks_give_it_all, washed_fringe,
+  Figures, Span, figures_of, fringes_in, from_waste_for, is_fringe_for, is_woven_for, outer_length,
+  parts_ignore_fringe_in_waste, picks_fit, picks_give_it_all, span_of, washed_fringe,
 }
 import ./fraction { Fraction }
 import ./numerals { number_value }
 import ./plan {
-  Cloth, have_same_parts, Plan, Stretch, Warp, after, length_from_end, length_from_picks,
+  Cloth, Plan, Stretch, Warp, after, have_same_parts, length_from_end, length_from_picks,
   length_wanted, losses_never_add, plan_for, washed_width, with_fringe_in_waste,
 }
 import ./ratio {

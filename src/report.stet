@@ -9,9 +9,9 @@ import ./pieces { PieceCount }
 import ./plan { Cloth, FromWaste, Layout, Plan, Stretch, have_same_parts, with_fringe_in_waste }
 import ./ratio { Ratio, exact }
 import ./reading {
-  after_summary, has_summary, from_waste_in, only_fringe_gains, same_but_for_the_warp, waste_remark,
-  batches_in, figures_in, fringe_in, loom_figures_in, pieces_named, unwoven_in, woven_in, beside,
-  count_in, density_in, is_rounded_up, length_in, says_balanced, without_balanced_remark,
+  after_summary, batches_in, beside, count_in, density_in, figures_in, fringe_in, from_waste_in,
+  has_summary, is_rounded_up, length_in, loom_figures_in, only_fringe_gains, pieces_named,
+  same_but_for_the_warp, says_balanced, unwoven_in, waste_remark, without_balanced_remark, woven_in,
   yard_or_meter, yarn_in,
 }
 
