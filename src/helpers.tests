@@ -4,7 +4,7 @@ import ./fraction { Fraction }
 
 pub fn nat(number: Int) -> Nat { Nat.from_u64(u64(number)) }
 
-pub fn ratio(numerator: Int, denominator: Int = 1) -> Fraction {
+pub fn fraction(numerator: Int, denominator: Int = 1) -> Fraction {
   Fraction { numerator: nat(numerator), denominator: nat(denominator) }
 }
 

@@ -1,8 +1,8 @@
-import ./helpers { is_same_number, ratio }
+import ./helpers { fraction, is_same_number }
 
 test "a loss is a percentage or a plain fraction" {
   loss = Loss.read(each("12.5%", "12 1/2%", "0.125", "1/8")) else panic("it was refused")
-  expect is_same_number(loss.share, ratio(1, 8))
+  expect is_same_number(loss.share, fraction(1, 8))
 }
 
 test "a loss runs from nothing to just under everything" {

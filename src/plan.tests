@@ -1,4 +1,4 @@
-import ./helpers { is_same_number, nat, per_unit, ratio }
+import ./helpers { fraction, is_same_number, nat, per_unit }
 import ./loss { Loss }
 import ./pieces { Groups }
 
@@ -6,8 +6,8 @@ fn one_piece(length: Fraction) -> Pieces { Groups { groups: [Group { count: 1, l
 
 fn percents(take_up: Int, shrinkage: Int) -> Losses {
   Losses {
-    take_up: Loss { share: ratio(take_up, 100) },
-    shrinkage: Loss { share: ratio(shrinkage, 100) },
+    take_up: Loss { share: fraction(take_up, 100) },
+    shrinkage: Loss { share: fraction(shrinkage, 100) },
   }
 }
 
@@ -16,61 +16,64 @@ fn percents(take_up: Int, shrinkage: Int) -> Losses {
 fn round_cloth(width: Positive) -> Cloth {
   Cloth {
     width,
-    pieces: one_piece(ratio(57)),
-    hem: ratio(0),
-    fringe: ratio(0),
+    pieces: one_piece(fraction(57)),
+    hem: fraction(0),
+    fringe: fraction(0),
     fringe_in_waste: false,
-    sample: ratio(0),
+    sample: fraction(0),
     sett: per_unit("20"),
     given_picks: per_unit("16"),
     ends_per_repeat: nat(8),
-    waste: ratio(25),
+    waste: fraction(25),
     warp: percents(20, 5),
     weft: percents(10, 10),
   }
 }
 
 test "a perfect fit gains no extra repeat" {
-  threaded = threading(round_cloth(ratio(81, 10)))
+  threaded = threading(round_cloth(fraction(81, 10)))
   expect threaded.repeats == nat(25) and threaded.ends == nat(200)
-  expect is_same_number(threaded.loom_width, ratio(10))
-  expect is_same_number(threaded.finished_width, ratio(81, 10))
+  expect is_same_number(threaded.loom_width, fraction(10))
+  expect is_same_number(threaded.finished_width, fraction(81, 10))
 }
 
 test "the least bit more than a perfect fit takes another repeat" {
-  threaded = threading(round_cloth(ratio(8_100_000_000_000_000_001, 1_000_000_000_000_000_000)))
+  threaded = threading(round_cloth(fraction(8_100_000_000_000_000_001, 1_000_000_000_000_000_000)))
   expect threaded.ends == nat(208)
-  expect is_same_number(threaded.finished_width, ratio(8424, 1000))
+  expect is_same_number(threaded.finished_width, fraction(8424, 1000))
 }
 
 test "a cloth narrower than one repeat gets one repeat" {
-  expect threading(round_cloth(ratio(1, 1000))).ends == nat(8)
+  expect threading(round_cloth(fraction(1, 1000))).ends == nat(8)
 }
 
 test "the waste is added after the losses, once to each end" {
-  warp = plan_for(round_cloth(ratio(81, 10))).warp
-  expect is_same_number(warp.end_length, ratio(100))
-  expect is_same_number(warp.total, ratio(20_000))
+  warp = plan_for(round_cloth(fraction(81, 10))).warp
+  expect is_same_number(warp.end_length, fraction(100))
+  expect is_same_number(warp.total, fraction(20_000))
 }
 
 test "an end is rounded up to a hundredth, and the total is made of such ends" {
-  warp =
-    plan_for(Cloth { ..round_cloth(ratio(81, 10)), pieces: one_piece(ratio(57_001, 1000)) }).warp
-  expect is_same_number(warp.end_length, ratio(10_007, 100))  // 1201 picks fill 75.0625.
-  expect is_same_number(warp.total, ratio(20_014))
+  warp = plan_for(Cloth {
+    ..round_cloth(fraction(81, 10)),
+    pieces: one_piece(fraction(57_001, 1000)),
+  }).warp
+
+  expect is_same_number(warp.end_length, fraction(10_007, 100))  // 1201 picks fill 75.0625.
+  expect is_same_number(warp.total, fraction(20_014))
 }
 
 test "the yarn totals follow from the rounded count" {
-  plan = plan_for(round_cloth(ratio(82, 10)))  // This needs about 202.5 ends, and gets 208.
-  expect is_same_number(plan.warp.total, ratio(20_800))
+  plan = plan_for(round_cloth(fraction(82, 10)))  // This needs about 202.5 ends, and gets 208.
+  expect is_same_number(plan.warp.total, fraction(20_800))
   expect plan.weft.picks == nat(1200)
-  expect is_same_number(plan.weft.total, ratio(12_480))
+  expect is_same_number(plan.weft.total, fraction(12_480))
 }
 
 test "part of a pick counts as a whole one" {
   expect plan_for(Cloth {
-    ..round_cloth(ratio(8)),
-    pieces: one_piece(ratio(57_001, 1000)),
+    ..round_cloth(fraction(8)),
+    pieces: one_piece(fraction(57_001, 1000)),
   }).weft.picks == nat(1201)
 }
 
@@ -98,16 +101,16 @@ test "the plan matches adding one repeat, and one pick, at a time" (
   weft: (Percent, Percent),
 ) {
   plan = plan_for(Cloth {
-    width: ratio(width_eighths, 8),
-    pieces: one_piece(ratio(length_eighths, 8)),
-    hem: ratio(0),
-    fringe: ratio(0),
+    width: fraction(width_eighths, 8),
+    pieces: one_piece(fraction(length_eighths, 8)),
+    hem: fraction(0),
+    fringe: fraction(0),
     fringe_in_waste: false,
-    sample: ratio(0),
+    sample: fraction(0),
     sett: per_unit("{sett}"),
     given_picks: per_unit("{picks_per_unit}"),
     ends_per_repeat: nat(repeat),
-    waste: ratio(waste),
+    waste: fraction(waste),
     warp: percents(warp.0, warp.1),
     weft: percents(weft.0, weft.1),
   })
@@ -116,6 +119,6 @@ test "the plan matches adding one repeat, and one pick, at a time" (
   picks = threads_to_cover(length_eighths, picks_per_unit, 1, warp)
   end_hundredths = (picks * 100).ceil_div(picks_per_unit) + Int(waste) * 100
   expect plan.threading.ends == nat(ends)
-  expect is_same_number(plan.warp.total, ratio(ends * end_hundredths, 100))
-  expect is_same_number(plan.weft.total, ratio(picks * ends, sett))
+  expect is_same_number(plan.warp.total, fraction(ends * end_hundredths, 100))
+  expect is_same_number(plan.weft.total, fraction(picks * ends, sett))
 }
