@@ -172,7 +172,6 @@ pub proof fn weft_lasts(cloth: Cloth, unit: Unit) {
     and yarn_in(total, unit) is some(yarn)
     and yarn.times(scale).is_at_least(whole(ends).over(sett).times(whole(figures.picks())))
 
-  report_has_the_plan(cloth, unit)
   if yarn_in(total, unit) is some(yarn) {
     weft_yarn_covers_the_picks(cloth, plan_for(cloth), yarn, scale)
   }
@@ -226,6 +225,7 @@ pub proof fn fringe_in_waste_never_lengthens_an_end(cloth: Cloth, unit: Unit) {
     and was.is_at_least(end_length)
     and is_shortened(changed, figures, was, end_length)
 
+  // Each report shows its plan, so it's enough to compare the plans.
   report_has_the_plan(cloth, unit)
   report_has_the_plan(changed, unit)
   plan_shortens_the_end(cloth)
@@ -290,7 +290,6 @@ pub proof fn row_says_what_each_side_needs(cloth: Cloth, unit: Unit, front: Frac
     }
 
   every_part_fits(cloth, unit)
-  report_has_the_plan(cloth, unit)
   if length_in(beside(printed, :end_length), unit) is some(end_length) {
     end_holds_any_split(cloth, figures_of(plan_for(cloth).layout), exact(front), end_length)
   }

@@ -115,10 +115,14 @@ proof fn cuts_fit(ends: Int, warp: Warp, cut: Ratio, yarn: Ratio, scale: Ratio) 
   claim yarn.times(scale).is_at_least(cut.times(whole(ends)))
 
   factor_changes_sides(yarn, total, scale)
+
+  // The yarn covers the total, which is an end's length for every end.
   order_carries(yarn.times(scale), total, end_length.times(whole(ends)))
 
   // The ends that are cut are no longer than those that the total is made of.
   times_keeps_order(end_length, cut, whole(ends))
+
+  // So the yarn covers those too.
   order_carries(yarn.times(scale), end_length.times(whole(ends)), cut.times(whole(ends)))
 }
 
@@ -162,9 +166,7 @@ proof fn printed_end_holds_every_part(
   // The picks take the same room at the printed picks per unit as at the plan's.
   picks = whole(figures.picks())
   fringes = Ratio { top: figures.fringe_hundredths(), bottom: 100 }
-  wound = Ratio { top: figures.fringe_hundredths() - figures.hundredths_from_waste(), bottom: 100 }
   plus_keeps_order(picks.over(planned), picks.over(per_unit), fringes, fringes)
-  plus_keeps_order(picks.over(planned), picks.over(per_unit), wound, wound)
 
   // That's no more than the printed lengths take.
   picks_fit(cloth, figures)
@@ -173,12 +175,10 @@ proof fn printed_end_holds_every_part(
     figures.length_by_picks(planned),
     figures.length_by_picks(per_unit),
   )
-  order_carries(cut, figures.length(), figures.length_by_picks(per_unit))
 
   // The same goes for what lies beside the waste.
   counted = figures.length_by_picks_beside_waste(per_unit)
   order_carries(measured, figures.length_by_picks_beside_waste(planned), counted)
-  plus_keeps_order(measured, counted, waste, waste)
   order_carries(cut, measured.plus(waste), counted.plus(waste))
 }
 
@@ -202,7 +202,6 @@ proof fn weft_yarn_covers_the_picks(cloth: Cloth, plan: Plan, yarn: Ratio, scale
 
   // The width on the loom is that of the ends at the sett.
   factor_changes_sides(loom_width, ends, sett)
-  times_keeps_order(loom_width, ends.over(sett), picks)
 
   // So yarn that covers the total takes every pick across all of the ends.
   order_carries(yarn.times(scale), loom_width.times(picks), ends.over(sett).times(picks))
